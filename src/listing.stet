@@ -1,0 +1,21 @@
+// Concert listings, and the order in which they're shown.
+import time { Date }
+
+pub type Id = Int where it >= 0
+
+// A name is printed as it is, so it can't hold anything that would break a line or a terminal.
+pub type Name = Text where is_name(it)
+
+fn is_name(text: Str) -> Bool {
+  not text.is_blank() and not text.chars.any(char => char.is_unsafe_to_print())
+}
+
+pub data Listing { id: Id, date: Date, city: Name, artist: Name }
+
+// A place in the order of listings. The id breaks ties between equal dates.
+pub type Position = (Date, Id)
+
+pub fn Listing.position(self) -> Position { (@date, @id) }
+
+expect Name.of("Sigur Rós") is not none
+expect Name.of(each("", "  ", "two\nlines", "a\ttab")) is none
