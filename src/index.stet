@@ -2,9 +2,11 @@
 //
 // Edits go into the current revision. Once a later revision has begun, no edit changes what an
 // earlier one shows, so a snapshot only has to remember a revision's number.
+part paging, proofs/paging
+
 import sorted { SortedMap }
 import time { Date }
-import ./listing { Id, Listing }
+import ./listing { Filter, Id, Listing, Position }
 
 pub type Revision = Int where it >= 1
 

@@ -1,4 +1,4 @@
-import ./samples { concert }
+import ./samples { concert, march }
 
 fn Index.visible_at(self, revision: Revision) -> List<Listing> {
   @versions.values().filter(version => version.is_visible_at(revision)).map(found => found.listing)
@@ -26,4 +26,42 @@ test "a version that's replaced within its own revision isn't kept" {
   index.delete(1)
   index.delete(7)
   expect index.version_count() == 0
+}
+
+fn ids(page: Page) -> List<Int> { page.listings.map(listing => Int(listing.id)) }
+
+test "pages split a run of tied dates without a repeat or a gap" {
+  var index = Index.new()
+  for id in [5, 3, 1, 4, 2] { index.put(concert(id, 10)) }
+
+  first = index.page(1, Filter {}, :start, 2)
+  expect ids(first) == [1, 2] and first.has_more
+  last = index.page(1, Filter {}, :after((march(10), 3)), 2)
+  expect ids(last) == [4, 5] and not last.has_more
+  back = index.page(1, Filter {}, :before((march(10), 4)), 2)
+  expect ids(back) == [2, 3] and back.has_more
+}
+
+test "a filter's dates are included, and each of its parts has to match" {
+  var index = Index.new()
+  for day in 1..=6 {
+    index.put(concert(day, day, if day == 3 { "Bergen" } else { "Oslo" }))
+  }
+
+  between = Filter { from: march(2), to: march(4) }
+  expect ids(index.page(1, between, :start, 9)) == [2, 3, 4]
+  expect ids(index.page(1, Filter { ..between, city: "Oslo" }, :start, 9)) == [2, 4]
+  expect ids(index.page(1, Filter { artist: "Band 5" }, :start, 9)) == [5]
+  expect ids(index.page(1, Filter { from: march(4), to: march(2) }, :start, 9)).is_empty()
+}
+
+test "the smallest and largest ids are paged like any others" {
+  var index = Index.new()
+  top = Int.max_value()
+  for listing in [concert(top, 1), concert(0, 2)] { index.put(listing) }
+
+  expect ids(index.page(1, Filter { to: march(1) }, :start, top)) == [top]
+  expect ids(index.page(1, Filter { from: march(2) }, :start, top)) == [0]
+  expect ids(index.page(1, Filter {}, :after((march(1), top)), 1)) == [0]
+  expect ids(index.page(1, Filter {}, :before((march(2), 0)), 1)) == [top]
 }

@@ -17,5 +17,15 @@ pub type Position = (Date, Id)
 
 pub fn Listing.position(self) -> Position { (@date, @id) }
 
+// What a visitor is looking for. Both dates are included, and a part that's none matches anything.
+pub data Filter { city: Name? = none, artist: Name? = none, from: Date? = none, to: Date? = none }
+
+pub fn Filter.matches(self, listing: Listing) -> Bool {
+  (@city is none or @city == listing.city)
+    and (@artist is none or @artist == listing.artist)
+    and (@from is not some(first) or first <= listing.date)
+    and (@to is not some(last) or listing.date <= last)
+}
+
 expect Name.of("Sigur Rós") is not none
 expect Name.of(each("", "  ", "two\nlines", "a\ttab")) is none
