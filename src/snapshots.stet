@@ -1,0 +1,21 @@
+// Snapshots, and the rule for when a visitor may share one.
+import ./index { Revision }
+
+// A promise to keep what one revision shows.
+pub data Snapshot {
+  revision: Revision,
+  current_at: Moment,  // When a visitor last found that no edit had followed it.
+  expires: Moment,     // When the last of its visitors' tokens expires.
+}
+
+pub type MaxAge = Duration where it >= 0s
+pub type Lifetime = Duration where it > 0s
+
+// What a new visitor asks for.
+pub data Terms { max_age: MaxAge = 30s, lifetime: Lifetime = 15m }
+
+// The age has to be under the limit, so that a limit of 0s also rules out an edit made this
+// instant.
+pub fn Snapshot.can_be_joined(self, now: Moment, max_age: MaxAge) -> Bool {
+  now < @expires and now - @current_at < max_age
+}

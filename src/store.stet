@@ -1,0 +1,134 @@
+// The store's state in memory: its clock, its index and its snapshots. This uses no files.
+import sorted { SortedMap }
+import ./index { Index, Revision }
+import ./listing { Id, Listing }
+import ./snapshots { Snapshot, Terms }
+
+// The end of the year 9999, after which a time can't be written.
+pub const last_moment = Moment.from_seconds(253_402_300_799)
+
+pub type Store {
+  pub readonly now: Moment = Moment.epoch(),
+  pub readonly index: Index = Index.new(),
+  pub readonly snapshots: SortedMap<Int, Snapshot> = SortedMap.new(),  // These are by revision.
+  pub readonly edits: ProofOnly<List<Edit>> = proof_only([]),
+}
+  claim @now <= last_moment and @snapshots.is_valid()
+  claim every entry in @snapshots.entries() {
+    entry.key == entry.value.revision
+      and entry.key <= @index.revision
+      and entry.value.current_at <= @now
+  }
+
+  // A snapshot has every edit that was made before it was last current.
+  claim every made in @edits {
+    made.revision <= @index.revision and every entry in @snapshots.entries() {
+      made.revision <= entry.key or entry.value.current_at <= made.at
+    }
+  }
+
+// When an edit was made, and the first revision that shows it. Only proofs keep these.
+pub data Edit { at: Moment, revision: Revision }
+
+pub type Change =
+  | put(Listing)
+  | delete(Id)
+  | set_clock(Moment)
+  | keep(Snapshot)  // This opens a snapshot, or renews one.
+
+pub fn Store.new() -> Store { Store {} }
+
+// Whether a change makes sense now. Time never goes back, a snapshot's life is never cut short, and
+// only the current revision can be called current.
+pub fn Store.allows(self, change: Change) -> Bool {
+  match change {
+    :put(_) | :delete(_) => true
+    :set_clock(time) => @now <= time <= last_moment
+    :keep(snapshot) => {
+      kept = @snapshots.get(snapshot.revision)
+      if kept is some(was) and snapshot.expires < was.expires { return false }
+      if snapshot.revision == @index.revision { return snapshot.current_at <= @now }
+      kept?.current_at == snapshot.current_at
+    }
+  }
+}
+
+// Whether every snapshot of an earlier state that hasn't expired since is still here, for at least
+// as long, and shows just what it did.
+pub spec fn Store.preserves(self, earlier: Store) -> Bool {
+  earlier.now <= @now and every revision: Revision {
+    if earlier.snapshots.get(revision) is some(was) and @now < was.expires {
+      (@snapshots.get(revision) is some(kept) and was.expires <= kept.expires)
+        and every listing: Listing {
+          @index.shows(revision, listing) == earlier.index.shows(revision, listing)
+        }
+    }
+  }
+}
+
+pub fn Store.apply(edit self, change: Change) {
+  require @allows(change)
+  claim @preserves(old self)
+  claim @now == if change is :set_clock(time) { time } else { old @now }
+  claim if change is :keep(snapshot) { @snapshots.get(snapshot.revision) == snapshot }
+  claim every listing: Listing {
+    spec was_current = (old @index).shows(old @index.revision, listing)
+    @index.shows(@index.revision, listing) == match change {
+      :put(new) => if listing.id == new.id { listing == new } else { was_current }
+      :delete(id) => listing.id != id and was_current
+      else => was_current
+    }
+  }
+
+  match change {
+    :put(listing) => {
+      @prepare_edit()
+      @index.put(listing)
+    }
+    :delete(id) => {
+      @prepare_edit()
+      @index.delete(id)
+    }
+    :set_clock(time) => @now = time
+    :keep(snapshot) => _ = @snapshots.put(snapshot.revision, snapshot)
+  }
+}
+
+// The first edit after a snapshot starts a new revision.
+fn Store.prepare_edit(edit self) {
+  if @snapshots.has(@index.revision) { @index.begin(@index.revision + 1) }
+  @edits = proof_only(@edits + [Edit { at: @now, revision: @index.revision }])
+}
+
+// Chooses the snapshot for a new visitor, which is then to be kept. That's the newest one if it's
+// fresh enough, and otherwise one of the current revision.
+pub fn Store.snapshot_for(self, terms: Terms) -> Snapshot {
+  claim @allows(:keep(result)) and result.expires >= @now + terms.lifetime
+
+  // A visitor gets the current listings, or an existing snapshot that's young enough.
+  claim result.revision == @index.revision
+    or (@snapshots.get(result.revision) is some(joined)
+      and @now - joined.current_at < terms.max_age
+      and @now < joined.expires)
+
+  // A visitor never misses an edit that's as old as their limit.
+  claim every made in @edits {
+    made.revision <= result.revision or @now - made.at < terms.max_age
+  }
+
+  // No snapshot is opened while the newest one would do.
+  claim if @snapshots.last() is some(newest)
+      and @now - newest.value.current_at < terms.max_age
+      and @now < newest.value.expires {
+    result.revision == newest.key
+  }
+
+  expires = @now + terms.lifetime
+  if @snapshots.last()?.value is some(newest) {
+    renewed = Snapshot { ..newest, expires: max(newest.expires, expires) }
+    if newest.revision == @index.revision { return Snapshot { ..renewed, current_at: @now } }
+    if newest.can_be_joined(@now, terms.max_age) { return renewed }
+  }
+
+  Snapshot { revision: @index.revision, current_at: @now, expires }
+}

@@ -1,0 +1,59 @@
+import ./samples { concert }
+
+// Lets a visitor in, and returns their snapshot's number.
+fn Store.visit(edit self, max_age: Duration = 30s, lifetime: Duration = 15m) -> Int {
+  snapshot = @snapshot_for(Terms { max_age, lifetime })
+  @apply(:keep(snapshot))
+  snapshot.revision
+}
+
+fn Store.wait(edit self, duration: Duration) { @apply(:set_clock(@now + duration)) }
+
+test "visitors share a snapshot until it's as old as their limit" {
+  var store = Store.new()
+  expect store.visit() == 1
+  store.apply(:put(concert(1, 10)))
+
+  store.wait(30s - 1us)
+  expect store.visit() == 1
+  store.wait(1us)
+  expect store.visit(max_age: 1m) == 1
+  expect store.visit() == 2
+}
+
+test "a snapshot that no edit has followed is always fresh, and its age starts again" {
+  var store = Store.new()
+  expect store.visit() == 1
+  store.wait(10m)
+  expect store.visit(max_age: 0s) == 1
+
+  store.apply(:put(concert(1, 10)))
+  expect store.visit() == 1
+}
+
+test "a limit of 0s shows an edit that was made in the same instant" {
+  var store = Store.new()
+  expect store.visit() == 1
+  store.apply(:put(concert(1, 10)))
+  expect store.visit(max_age: 0s) == 2
+}
+
+test "an expired snapshot that's out of date isn't joined" {
+  var store = Store.new()
+  expect store.visit(lifetime: 5s) == 1
+  store.apply(:put(concert(1, 10)))
+  store.wait(5s)
+  expect store.visit() == 2
+}
+
+test "a visitor can lengthen a snapshot's life but not shorten it" {
+  var store = Store.new()
+  for lifetime in [1m, 1h, 1s] { _ = store.visit(lifetime: lifetime) }
+  expect store.snapshots.get(1)?.expires == store.now + 1h
+}
+
+test "the clock doesn't go back, or past the year 9999" {
+  store = Store.new()
+  expect store.allows(:set_clock(each(store.now, last_moment)))
+  expect not store.allows(:set_clock(each(store.now - 1us, last_moment + 1us)))
+}
