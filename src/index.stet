@@ -13,7 +13,7 @@ pub type Revision = Int where it >= 1
 // A listing as it is in the revisions from `born` up to, but not including, `ended`.
 pub data Version { listing: Listing, born: Revision, ended: Revision? = none }
 
-pub fn Version.is_visible_at(self, revision: Revision) -> Bool {
+pub fn Version.is_visible_at(self, revision: Int) -> Bool {
   @born <= revision and (@ended is not some(end) or revision < end)
 }
 
@@ -54,6 +54,11 @@ pub spec fn Index.shows(self, revision: Revision, listing: Listing) -> Bool {
   any entry in @versions.entries() {
     entry.value.listing == listing and entry.value.is_visible_at(revision)
   }
+}
+
+// Whether this version is stored, whether or not anyone can see it.
+pub spec fn Index.holds(self, version: Version) -> Bool {
+  any entry in @versions.entries() { entry.value == version }
 }
 
 pub fn Index.new() -> Index { Index {} }
@@ -116,4 +121,32 @@ pub fn Index.put(edit self, take new: Listing) {
   key = version.key()
   @current[key.1] = key
   _ = @versions.put(key, version)
+}
+
+// Removes every old version that none of these revisions shows, including those that fall between
+// two of them.
+pub fn Index.keep_only(edit self, revisions: [Int]) {
+  proved require revisions.is_sorted()
+  claim @revision == old @revision
+  claim every version: Version {
+    @holds(version)
+      == ((old self).holds(version)
+        and (version.ended is none or any at in revisions { version.is_visible_at(at) }))
+  }
+
+  claim every at: Revision, listing: Listing {
+    if at == @revision or revisions.has(at) { @shows(at, listing) == (old self).shows(at, listing) }
+  }
+
+  @versions.retain((_, version) => version.ended is none or version.is_visible_at_any(revisions))
+}
+
+// If any revision shows a version, the first one since its birth does.
+fn Version.is_visible_at_any(self, revisions: [Int]) -> Bool {
+  claim if revisions.is_sorted() {
+    result == any at in revisions { @is_visible_at(at) }
+  }
+
+  first = revisions.get(revisions.partition_point(at => at < @born)) else return false
+  @is_visible_at(first)
 }

@@ -14,8 +14,10 @@ pub type Lifetime = Duration where it > 0s
 // What a new visitor asks for.
 pub data Terms { max_age: MaxAge = 30s, lifetime: Lifetime = 15m }
 
+pub fn Snapshot.is_expired(self, now: Moment) -> Bool { now >= @expires }
+
 // The age has to be under the limit, so that a limit of 0s also rules out an edit made this
 // instant.
 pub fn Snapshot.can_be_joined(self, now: Moment, max_age: MaxAge) -> Bool {
-  now < @expires and now - @current_at < max_age
+  not @is_expired(now) and now - @current_at < max_age
 }

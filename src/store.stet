@@ -1,6 +1,6 @@
 // The store's state in memory: its clock, its index and its snapshots. This uses no files.
 import sorted { SortedMap }
-import ./index { Index, Revision }
+import ./index { Index, Revision, Version }
 import ./listing { Id, Listing }
 import ./snapshots { Snapshot, Terms }
 
@@ -131,4 +131,35 @@ pub fn Store.snapshot_for(self, terms: Terms) -> Snapshot {
   }
 
   Snapshot { revision: @index.revision, current_at: @now, expires }
+}
+
+// Forgets the expired snapshots, and the versions that nobody can see any more.
+pub fn Store.clean_up(edit self) {
+  claim @preserves(old self) and @now == old @now
+  claim every revision: Revision {
+    @snapshots.has(revision) == ((old @snapshots).get(revision) is some(was) and @now < was.expires)
+  }
+
+  // It keeps exactly the current versions and those that unexpired snapshots see.
+  claim every version: Version {
+    @index.holds(version)
+      == ((old @index).holds(version)
+        and (version.ended is none or any entry in (old @snapshots).entries() {
+          @now < entry.value.expires and version.is_visible_at(entry.value.revision)
+        }))
+  }
+
+  // It never changes the current listings.
+  claim every listing: Listing {
+    @index.shows(@index.revision, listing) == (old @index).shows(old @index.revision, listing)
+  }
+
+  // A snapshot's number is never used again for other listings.
+  if @snapshots.get(@index.revision) is some(newest) and newest.is_expired(@now) {
+    @index.begin(@index.revision + 1)
+  }
+
+  now = @now
+  @snapshots.retain((_, snapshot) => not snapshot.is_expired(now))
+  @index.keep_only(@snapshots.keys())
 }

@@ -57,3 +57,47 @@ test "the clock doesn't go back, or past the year 9999" {
   expect store.allows(:set_clock(each(store.now, last_moment)))
   expect not store.allows(:set_clock(each(store.now - 1us, last_moment + 1us)))
 }
+
+fn Store.days_at(self, revision: Revision) -> List<Int> {
+  @index.page(revision, listing.Filter {}, :start, 9).listings.map(found => Int(found.date.day))
+}
+
+test "cleanup removes the versions between two snapshots, and keeps the rest" {
+  var store = Store.new()
+  for day, lifetime in [1h, 1m, 1m, 1h] {
+    store.apply(:put(concert(1, day + 1)))
+    _ = store.visit(0s, lifetime)
+  }
+
+  store.apply(:put(concert(1, 5)))
+  store.wait(1m - 1us)
+  store.clean_up()
+  expect store.index.version_count() == 5
+
+  store.wait(1us)
+  store.clean_up()
+  expect store.snapshots.keys() == [1, 4] and store.index.version_count() == 3
+  expect store.days_at(1) == [1] and store.days_at(4) == [4] and store.days_at(5) == [5]
+}
+
+test "a deleted listing goes when its last snapshot does" {
+  var store = Store.new()
+  store.apply(:put(concert(1, 10)))
+  _ = store.visit()
+  store.apply(:delete(1))
+  store.clean_up()
+  expect store.days_at(1) == [10]
+
+  store.wait(15m)
+  store.clean_up()
+  expect store.index.version_count() == 0
+}
+
+test "a snapshot's number isn't used again" {
+  var store = Store.new()
+  expect store.visit() == 1
+  store.wait(15m)
+  store.clean_up()
+  store.apply(:put(concert(1, 10)))
+  expect store.visit() == 2
+}
