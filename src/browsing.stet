@@ -1,0 +1,66 @@
+// Browsing sessions. The store remembers nothing about a visitor: it's all in their tickets.
+part proofs/browsing
+
+import ./index { Cursor, Page, PageSize, Revision }
+import ./listing { Filter, Listing }
+import ./store { Store }
+
+// All that's needed to read one page. A token is a ticket, signed and written as text.
+pub data Ticket {
+  snapshot: Revision,
+  expires: Moment,
+  filter: Filter,
+  size: PageSize,
+  cursor: Cursor = :start,
+}
+
+// A page, and tickets for the pages on either side of it, if there are any.
+pub data View { listings: List<Listing>, previous: Ticket?, next: Ticket? }
+
+pub table Refusal | message: Str {
+  expired         | "the token has expired"
+  invalid         | "the token isn't from this store"
+}
+
+// Whether the store has promised to keep this ticket's snapshot for the ticket's whole life.
+pub fn is_backed(ticket: Ticket, store: Store) -> Bool {
+  store.snapshots.get(ticket.snapshot) is some(kept) and ticket.expires <= kept.expires
+}
+
+pub fn view(store: Store, ticket: Ticket) -> View {
+  claim if store.now >= ticket.expires {
+    fails Refusal.expired
+  } else {
+    succeeds == is_backed(ticket, store)
+  }
+
+  claim if succeeds {
+    result == ticket.view_of(
+      store.index.page(ticket.snapshot, ticket.filter, ticket.cursor, ticket.size)
+    )
+  }
+
+  if store.now >= ticket.expires { fail Refusal.expired }
+  if not is_backed(ticket, store) { fail Refusal.invalid }
+  ticket.view_of(store.index.page(ticket.snapshot, ticket.filter, ticket.cursor, ticket.size))
+}
+
+// A snapshot never changes, so the page that a visitor came from is known to be still there.
+fn Ticket.view_of(self, take page: Page) -> View {
+  (has_previous, has_next) = match @cursor {
+    :start => (false, page.has_more)
+    :after(_) => (true, page.has_more)
+    :before(_) => (page.has_more, true)
+  }
+
+  var previous: Ticket? = none, next: Ticket? = none
+  if has_previous and page.listings.first() is some(first) {
+    previous = Ticket { ..self, cursor: :before(first.position()) }
+  }
+
+  if has_next and page.listings.last() is some(last) {
+    next = Ticket { ..self, cursor: :after(last.position()) }
+  }
+
+  View { listings: page.listings, previous, next }
+}

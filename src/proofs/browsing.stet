@@ -1,0 +1,126 @@
+// The rules about a whole session, proved of visitors who follow their tickets to the end while the
+// store changes. Only tests and proofs call these functions.
+part of browsing
+
+// Something that happens to the store between two of a visitor's pages.
+pub type Event = change(store.Change) | cleanup
+
+fn let_happen(edit state: Store, events: [Event]) {
+  claim state.preserves(old state)
+
+  for event in events {
+    invariant state.preserves(old state)
+
+    match event {
+      :change(change) => if state.allows(change) { state.apply(change) }
+      :cleanup => state.clean_up()
+    }
+  }
+}
+
+// Whether a listing is in this ticket's snapshot, and matches its filter.
+pub spec fn Ticket.covers(self, state: Store, wanted: Listing) -> Bool {
+  state.index.shows(@snapshot, wanted) and @filter.matches(wanted)
+}
+
+// Follows the next tickets from the first page to the last. `between` says what happens after each.
+pub fn read_forward(edit state: Store, first: Ticket, between: [List<Event>]) -> List<Listing> {
+  require is_backed(first, state), first.cursor is :start
+
+  // Only running out of time stops a visitor.
+  claim succeeds or state.now >= first.expires
+
+  // They get each match that was in the snapshot once, in order, and nothing else.
+  claim if succeeds { index.is_in_order(result) }
+  claim if succeeds {
+    every wanted: Listing { result.has(wanted) == first.covers(old state, wanted) }
+  }
+
+  var seen = List<Listing>(), cursor = first.cursor, gaps = between
+  loop {
+    invariant state.preserves(old state) and index.is_in_order(seen)
+    invariant cursor is not :before(_)
+    invariant every wanted: Listing {
+      seen.has(wanted) == (first.covers(old state, wanted) and not cursor.faces(wanted.position()))
+    }
+
+    page = view(state, Ticket { ..first, cursor })
+    prove every wanted: Listing {
+      first.covers(state, wanted) == first.covers(old state, wanted)
+    }
+
+    prove every wanted: Listing {
+      page.listings.has(wanted)
+        == (first.covers(state, wanted)
+          and cursor.faces(wanted.position())
+          and not leads_to(page.next, wanted))
+    }
+
+    prove every wanted: Listing {
+      if leads_to(page.next, wanted) { cursor.faces(wanted.position()) }
+    }
+
+    seen.extend(page.listings)
+    next = page.next else return seen
+    prove next == Ticket { ..first, cursor: next.cursor }  // So the loop follows the real ticket.
+    cursor = next.cursor
+    let_happen(edit state, gaps.first() else continue)
+    gaps = gaps[1..]
+  }
+}
+
+// Follows a page's previous ticket, and then theirs, back to the first page.
+pub fn read_backward(edit state: Store, first: Ticket, between: [List<Event>]) -> List<Listing> {
+  require is_backed(first, state), first.cursor is :before(_)
+  claim succeeds or state.now >= first.expires
+
+  // Put together, the pages have each match before the starting page once, in order.
+  claim if succeeds { index.is_in_order(result) }
+  claim if succeeds {
+    every wanted: Listing {
+      result.has(wanted)
+        == (first.covers(old state, wanted) and first.cursor.faces(wanted.position()))
+    }
+  }
+
+  var seen = List<Listing>(), cursor = first.cursor, gaps = between
+  loop {
+    invariant state.preserves(old state) and index.is_in_order(seen)
+    invariant cursor is :before(edge) and first.cursor is :before(start) and edge <= start
+    invariant every wanted: Listing {
+      seen.has(wanted)
+        == (first.covers(old state, wanted)
+          and first.cursor.faces(wanted.position())
+          and not cursor.faces(wanted.position()))
+    }
+
+    page = view(state, Ticket { ..first, cursor })
+    prove every wanted: Listing {
+      first.covers(state, wanted) == first.covers(old state, wanted)
+    }
+
+    prove every wanted: Listing {
+      page.listings.has(wanted)
+        == (first.covers(state, wanted)
+          and cursor.faces(wanted.position())
+          and not leads_to(page.previous, wanted))
+    }
+
+    prove every wanted: Listing {
+      if leads_to(page.previous, wanted) { cursor.faces(wanted.position()) }
+    }
+
+    seen = page.listings + seen
+    previous = page.previous else return seen
+
+    // So the loop follows the real ticket.
+    prove previous == Ticket { ..first, cursor: previous.cursor }
+    cursor = previous.cursor
+    let_happen(edit state, gaps.first() else continue)
+    gaps = gaps[1..]
+  }
+}
+
+spec fn leads_to(ticket: Ticket?, wanted: Listing) -> Bool {
+  ticket is some(held) and held.cursor.faces(wanted.position())
+}
