@@ -1,6 +1,7 @@
 // Browsing sessions. The store remembers nothing about a visitor: it's all in their tickets.
 part proofs/browsing
 
+import bytes { Bytes }
 import ./index { Cursor, Page, PageSize, Revision }
 import ./listing { Filter, Listing }
 import ./store { Store }
@@ -14,12 +15,14 @@ pub data Ticket {
   cursor: Cursor = :start,
 }
 
+pub Ticket is Bytes { is_saved = true }
+
 // A page, and tickets for the pages on either side of it, if there are any.
 pub data View { listings: List<Listing>, previous: Ticket?, next: Ticket? }
 
 pub table Refusal | message: Str {
   expired         | "the token has expired"
-  invalid         | "the token isn't from this store"
+  invalid         | "the token isn't one that this store gave out"
 }
 
 // Whether the store has promised to keep this ticket's snapshot for the ticket's whole life.

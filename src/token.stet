@@ -1,0 +1,27 @@
+// Page tokens: a ticket as text that's safe in a URL, signed so that only its own store accepts it.
+import bytes
+import codec
+import sha256
+import ./browsing { Refusal, Ticket }
+
+pub type Secret = List<u8> where it.size == 32
+
+const signature_size = 12
+
+fn signature(secret: Secret, body: [u8]) -> List<u8> {
+  mac = sha256.hmac(secret, body).to_send()
+  copy mac[..signature_size]
+}
+
+pub fn write(ticket: Ticket, secret: Secret) -> Text {
+  body = bytes.encode(ticket)
+  codec.base64_url(signature(secret, body) + body)
+}
+
+pub fn read(token: Str, secret: Secret) -> Ticket {
+  signed = codec.from_base64_exact(token, codec.base64_url_safe) else fail Refusal.invalid
+  given = signed.slice(0, signature_size) else fail Refusal.invalid
+  body = signed[signature_size..]
+  if not sha256.constant_time_eq(given, signature(secret, body)) { fail Refusal.invalid }
+  bytes.try_decode<Ticket>(body) else fail Refusal.invalid
+}
