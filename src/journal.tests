@@ -1,0 +1,52 @@
+import system { FakeDisk }
+
+with Fs, Disk, FileInfo, FileControl = FakeDisk.new()
+
+fn append(text: Str) {
+  var journal = Journal.open("db")
+  journal.append(text)
+}
+
+fn replace_with(text: Str) {
+  var journal = Journal.open("db")
+  journal.replace(text)
+}
+
+fn contents() -> Text { Journal.open("db").read().utf8_lossy() }
+
+test "what's written is read back, with the same secret" {
+  secret = copy Journal.open("db").secret()
+  expect contents() == ""
+  append("one ")
+  append("two")
+  expect contents() == "one two"
+
+  replace_with("three ")
+  append("four")
+  expect contents() == "three four" and Journal.open("db").secret() == secret
+  expect io.list_names("db") == ["head", "log.b"]
+}
+
+test "what a crash left past the end is ignored, and then written over" {
+  append("one ")
+  Fs.files["db/log.a"] = copy "one torn bytes".bytes
+  expect contents() == "one "
+  append("two")
+  expect io.read_text("db/log.a") == "one two"
+}
+
+test "a changed byte or a lost end is reported, in either file" {
+  append("one two")
+  name = each("db/head", "db/log.a")
+  var saved = io.read("./db/{name[3..]}")
+  at = each(0..saved.size)
+  if each(true, false) { saved[at] ^= 1 } else { saved.truncate(at) }
+  Fs.files[name] = saved
+  expect contents() fails Damaged { .. }
+}
+
+test "a missing file is reported, and isn't taken for an empty store" {
+  append("one")
+  io.remove("db/{each("head", "log.a")}")
+  expect contents() fails Damaged { .. }
+}
