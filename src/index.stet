@@ -150,3 +150,7 @@ fn Version.is_visible_at_any(self, revisions: [Int]) -> Bool {
   first = revisions.get(revisions.partition_point(at => at < @born)) else return false
   @is_visible_at(first)
 }
+
+pub fn Index.each_version(self, visit: fn(Version)) {
+  for entry in @versions.iter() { visit(entry.value) }
+}

@@ -1,4 +1,5 @@
 // The store's state in memory: its clock, its index and its snapshots. This uses no files.
+import bytes { Bytes }
 import sorted { SortedMap }
 import ./index { Index, Revision, Version }
 import ./listing { Id, Listing }
@@ -34,7 +35,10 @@ pub type Change =
   | put(Listing)
   | delete(Id)
   | set_clock(Moment)
-  | keep(Snapshot)  // This opens a snapshot, or renews one.
+  | keep(Snapshot)     // This opens a snapshot, or renews one.
+  | skip_to(Revision)  // Only a history has this, to pass over revisions that were cleaned up.
+
+pub Change is Bytes { is_saved = true }
 
 pub fn Store.new() -> Store { Store {} }
 
@@ -44,6 +48,7 @@ pub fn Store.allows(self, change: Change) -> Bool {
   match change {
     :put(_) | :delete(_) => true
     :set_clock(time) => @now <= time <= last_moment
+    :skip_to(revision) => revision >= @index.revision
     :keep(snapshot) => {
       kept = @snapshots.get(snapshot.revision)
       if kept is some(was) and snapshot.expires < was.expires { return false }
@@ -90,6 +95,7 @@ pub fn Store.apply(edit self, change: Change) {
       @index.delete(id)
     }
     :set_clock(time) => @now = time
+    :skip_to(revision) => @index.begin(revision)
     :keep(snapshot) => _ = @snapshots.put(snapshot.revision, snapshot)
   }
 }
@@ -162,4 +168,27 @@ pub fn Store.clean_up(edit self) {
   now = @now
   @snapshots.retain((_, snapshot) => not snapshot.is_expired(now))
   @index.keep_only(@snapshots.keys())
+}
+
+// Passes on changes that turn a new store into this one.
+pub fn Store.history(self, emit: fn(Change)) {
+  // The sort is stable, so a revision has its deletes, then its puts, and then its snapshot.
+  var steps = List<(Revision, Change)>()
+  @index.each_version(version => {
+    if version.ended is some(end) { steps.push((end, :delete(version.listing.id))) }
+  })
+
+  @index.each_version(version => steps.push((version.born, :put(version.listing))))
+  for (_, snapshot) in @snapshots.pairs() { steps.push((snapshot.revision, :keep(snapshot))) }
+  steps.sort_by_int(step => step.0)
+
+  emit(:set_clock(@now))
+  var reached = 1
+  for (revision, change) in steps {
+    if revision > reached { emit(:skip_to(revision)) }
+    reached = revision
+    emit(change)
+  }
+
+  emit(:skip_to(@index.revision))
 }

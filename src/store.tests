@@ -101,3 +101,35 @@ test "a snapshot's number isn't used again" {
   store.apply(:put(concert(1, 10)))
   expect store.visit() == 2
 }
+
+type Few = Int where 1 <= it <= 3
+
+type Step =
+  | put(id: Few, day: Few)
+  | delete(Few)
+  | visit(max_age: Few, lifetime: Few)
+  | wait
+  | cleanup
+
+fn Store.contents(self) -> (Moment, Int, List<Snapshot>, List<Version>) {
+  var versions = List<Version>()
+  @index.each_version(version => versions.push(version))
+  (@now, @index.revision, @snapshots.values(), versions)
+}
+
+test "a store's history rebuilds it exactly" (steps: List<Step>) {
+  var store = Store.new()
+  for step in steps {
+    match step {
+      :put(id, day) => store.apply(:put(concert(id, day)))
+      :delete(id) => store.apply(:delete(id))
+      :visit(max_age, lifetime) => _ = store.visit(1s * (max_age - 1), 1s * lifetime)
+      :wait => store.wait(1s)
+      :cleanup => store.clean_up()
+    }
+  }
+
+  var rebuilt = Store.new()
+  store.history(change => rebuilt.apply(change))
+  expect rebuilt.contents() == store.contents()
+}

@@ -1,0 +1,67 @@
+// A store that's kept in files. Its journal has the history as of the last cleanup, and then every
+// change since.
+import bytes
+import ./journal { Damaged, Journal }
+import ./store { Change, Store }
+import ./token { Secret }
+
+// A journal that's smaller than this isn't worth rewriting unasked.
+const small_journal_bytes = 64 * 1024
+
+pub type Database {
+  pub readonly store: Store,
+  journal: Journal,
+  unsaved: List<u8> = [],        // The changes since the last commit.
+  has_cleaned_up: Bool = false,  // If so, the next commit rewrites the journal.
+}
+
+pub fn Database.open(folder: Path) -> Database {
+  opened = Journal.open(folder)
+  Database { store: replay(opened.read()), journal: opened }
+}
+
+fn replay(saved: [u8]) -> Store {
+  var state = Store.new(), at = 0
+  while at < saved.size {
+    change = bytes.try_decode_at<Change>(saved, edit at)
+      else fail Damaged { reason: "the log is in an unknown format" }
+    if not state.allows(change) { fail Damaged { reason: "the log has an impossible change" } }
+    state.apply(change)
+  }
+
+  state
+}
+
+pub fn Database.secret(self) -> read Secret { @journal.secret() }
+
+pub fn Database.apply(edit self, change: Change) {
+  require @store.allows(change)
+
+  bytes.encode_to(change, edit @unsaved)
+  @store.apply(change)
+}
+
+pub fn Database.clean_up(edit self) {
+  @store.clean_up()
+  @has_cleaned_up = true
+}
+
+// Saves all that has happened since the last commit, or none of it. If the journal has doubled
+// since it was last rewritten, this cleans up first, so that a store doesn't grow without limit.
+pub fn Database.commit(edit self) {
+  if @unsaved.is_empty() and not @has_cleaned_up { return }
+  if @journal.size() + @unsaved.size > max(2 * @journal.first_size(), small_journal_bytes) {
+    @clean_up()
+  }
+
+  if @has_cleaned_up {
+    var history = List<u8>()
+    @store.history(change => bytes.encode_to(change, edit history))
+    @journal.replace(history)
+  } else {
+    @journal.append(@unsaved)
+  }
+
+  @unsaved = []
+  @has_cleaned_up = false
+}

@@ -1,0 +1,64 @@
+import system { FakeDisk }
+import ./listing { Listing }
+import ./samples { concert }
+import ./snapshots
+
+with Fs, Disk, FileInfo, FileControl = FakeDisk.new()
+
+fn with_database(work: fn(edit Database)) {
+  var database = Database.open("db")
+  work(edit database)
+  database.commit()
+}
+
+fn visit(edit database: Database) {
+  database.apply(:keep(database.store.snapshot_for(snapshots.Terms {})))
+}
+
+fn is_on_disk(text: Str) -> Bool { Fs.files.any((_, contents) => contents.contains(text)) }
+
+test "only what was committed is there after a restart" {
+  var database = Database.open("db")
+  database.apply(:put(concert(1, 10)))
+  database.commit()
+  database.apply(:put(concert(2, 10)))
+  _ = take database
+
+  reopened = Database.open("db")
+  expect reopened.store.index.get(1) == concert(1, 10) and reopened.store.index.get(2) is none
+}
+
+test "cleanup takes a version out of the files once its snapshot has expired" {
+  with_database((edit database) => {
+    database.apply(:put(concert(1, 10, "Bergen")))
+    visit(edit database)
+    database.apply(:put(concert(1, 10, "Oslo")))
+    database.clean_up()
+  })
+
+  expect is_on_disk("Bergen")
+
+  with_database((edit database) => {
+    database.apply(:set_clock(database.store.now + 15m))
+    database.clean_up()
+  })
+
+  expect is_on_disk("Oslo") and not is_on_disk("Bergen")
+}
+
+test "a store that's never told to clean up stays small" {
+  for round in 0..200 {
+    with_database((edit database) => {
+      database.apply(:put(Listing { ..concert(1, 10), artist: "{round} {"x".repeat(2000)}" }))
+      visit(edit database)
+      database.apply(:set_clock(database.store.now + 15m))
+    })
+
+    expect Fs.files.values().sum(contents => contents.size) < small_journal_bytes + 200
+  }
+}
+
+test "a log that makes no sense is reported" {
+  expect replay([255]) fails Damaged { .. }
+  expect replay(bytes.encode(Change.set_clock(Moment.epoch() - 1s))) fails Damaged { .. }
+}
