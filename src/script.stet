@@ -1,0 +1,141 @@
+// The script language. A line has one command, whose words are quoted as in a shell.
+import shlex
+import time { Date }
+import ./index { PageSize }
+import ./listing { Filter, Id, Listing, Name }
+import ./snapshots { Lifetime, Terms }
+
+pub type Line =
+  | blank
+  | command(Command)
+  | commit   // This ends a batch.
+  | restart  // This ends one too, and then closes the store.
+
+pub type Command =
+  | put(Listing)
+  | move(id: Id, date: Date)
+  | delete(Id)
+  | get(Id)
+  | browse(visitor: Name, search: Search)
+  | turn(visitor: Name, direction: Direction)
+  | resume(visitor: Name, token: Text)
+  | wait(Duration)
+  | set_clock(Moment)
+  | read_system_clock
+  | cleanup
+  | status
+
+pub type Direction = next | previous
+pub data Search { filter: Filter = Filter {}, size: PageSize = 10, terms: Terms = Terms {} }
+
+pub data Mistake { message: Text }
+
+table Verb | operands: Str {
+  put      | " ID DATE CITY ARTIST"
+  move     | " ID DATE"
+  delete   | " ID"
+  get      | " ID"
+  browse   | " VISITOR [OPTION=VALUE ...]"
+  next     | " VISITOR"
+  prev     | " VISITOR"
+  resume   | " VISITOR TOKEN"
+  wait     | " DURATION"
+  clock    | " TIME, or clock now"
+  cleanup  | ""
+  status   | ""
+  commit   | ""
+  restart  | ""
+}
+
+pub fn parse(line: [u8]) -> Line {
+  text = line.utf8() else fail Mistake { message: "the line isn't UTF-8" }
+  words = shlex.split(text, skip_comments: true)
+    else fail Mistake { message: "a quote or an escape isn't finished" }
+  first = words.first() else return :blank
+  verb = Verb.from_name(first) else fail expected("a command", first)
+
+  :command(match (verb, words[1..]) {
+    (:put, [id, date, city, artist]) => :put(Listing {
+      id: parse_id(id),
+      date: parse_date(date),
+      city: parse_name(city),
+      artist: parse_name(artist),
+    })
+    (:move, [id, date]) => :move(parse_id(id), parse_date(date))
+    (:delete, [id]) => :delete(parse_id(id))
+    (:get, [id]) => :get(parse_id(id))
+    (:browse, [visitor, ..]) => :browse(parse_visitor(visitor), parse_search(words[2..]))
+    (:next, [visitor]) => :turn(parse_visitor(visitor), :next)
+    (:prev, [visitor]) => :turn(parse_visitor(visitor), :previous)
+    (:resume, [visitor, token]) => :resume(parse_visitor(visitor), token)
+    (:wait, [duration]) => :wait(parse_duration(duration))
+    (:clock, ["now"]) => :read_system_clock
+    (:clock, [moment]) => :set_clock(parse_moment(moment))
+    (:cleanup, []) => :cleanup
+    (:status, []) => :status
+    (:commit, []) => return :commit
+    (:restart, []) => return :restart
+    else => fail Mistake { message: "usage: {verb.name}{verb.operands}" }
+  })
+}
+
+fn parse_search(options: [Text]) -> Search {
+  var search = Search {}, given = Set<Text>()
+  for option in options {
+    (name, some(value)) = option.cut('=') else fail expected("OPTION=VALUE", option)
+    if not given.add(name) { fail Mistake { message: "{name} is given twice" } }
+    match name {
+      "size" => search.size = parse_size(value)
+      "city" => search.filter.city = parse_name(value)
+      "artist" => search.filter.artist = parse_name(value)
+      "from" => search.filter.from = parse_date(value)
+      "to" => search.filter.to = parse_date(value)
+      "fresh" => search.terms.max_age = parse_duration(value)
+      "ttl" => search.terms.lifetime = parse_lifetime(value)
+      else => fail expected("size, city, artist, from, to, fresh or ttl", name)
+    }
+  }
+
+  search
+}
+
+fn expected(what: Str, found: Str) -> Mistake {
+  Mistake { message: "expected {what}, but found \"{found}\"" }
+}
+
+fn parse_id(word: Str) -> Id {
+  if word.parse_digits(10) is some(number) and Id.of(number) is some(id) { return id }
+  fail expected("an id from 0 to {Int.max_value()}", word)
+}
+
+fn parse_size(word: Str) -> PageSize {
+  if word.parse_digits(10) is some(number) and PageSize.of(number) is some(size) { return size }
+  fail expected("a page size of 1 or more", word)
+}
+
+fn parse_name(word: Str) -> Name {
+  Name.of(word) else fail expected("a name that isn't blank and has no control characters", word)
+}
+
+// Otherwise `browse city=Oslo` would quietly show every city to a visitor of that name.
+fn parse_visitor(word: Str) -> Name {
+  if word.has('=') { fail expected("a visitor's name", word) }
+  parse_name(word)
+}
+
+fn parse_date(word: Str) -> Date {
+  Date.parse(word) else fail expected("a date such as 2027-03-01", word)
+}
+
+fn parse_moment(word: Str) -> Moment {
+  time.parse(word) else fail expected("a time such as 2027-03-01T19:30:00Z", word)
+}
+
+fn parse_duration(word: Str) -> Duration {
+  if time.parse_duration(word) is some(duration) and duration >= 0s { return duration }
+  fail expected("a duration such as 30s or 1h30m", word)
+}
+
+fn parse_lifetime(word: Str) -> Lifetime {
+  Lifetime.of(parse_duration(word)) else fail expected("a ttl above 0s", word)
+}
