@@ -1,0 +1,131 @@
+// Carries out a script's commands, and words their answers.
+import shlex
+import time
+import ./browsing { Ticket }
+import ./database { Database }
+import ./listing { Id, Listing, Name }
+import ./script { Command, Direction, Search }
+import ./store { last_moment }
+import ./token
+
+// A command that can't be carried out. It has changed nothing.
+pub data Refused { reason: Text }
+
+// The tokens on each named visitor's latest page. They belong to the script, and not to the store.
+pub type Visitors { tokens: Map<(Text, Direction), Text> = Map() }
+
+pub fn Visitors.new() -> Visitors { Visitors {} }
+
+// Returns the answer, which is whole lines, or empty for a command that has nothing to say.
+pub fn run(command: Command, edit db: Database, edit visitors: Visitors) -> Text {
+  match command {
+    :put(listing) => db.apply(:put(listing))
+    :move(id, date) => db.apply(:put(Listing { ..find(db, id), date }))
+    :delete(id) => db.apply(:delete(find(db, id).id))
+    :get(id) => return listing_line(find(db, id))
+    :browse(name, search) => return visitors.show(name, start_session(edit db, search), db)
+    :turn(name, direction) => return visitors.follow(name, visitors.token(name, direction), db)
+    :resume(name, text) => return visitors.follow(name, text, db)
+    :wait(duration) => set_clock(edit db, db.store.now + duration)
+    :set_clock(moment) => set_clock(edit db, moment)
+    :read_system_clock => set_clock(edit db, Clock.now())
+    :cleanup => return clean_up(edit db)
+    :status => return status(db.store)
+  }
+
+  ""
+}
+
+fn find(db: Database, id: Id) -> Listing {
+  db.store.index.get(id) else fail Refused { reason: "there's no listing {id}" }
+}
+
+fn set_clock(edit db: Database, moment: Moment) {
+  if moment < db.store.now {
+    fail Refused { reason: "the clock can't go back from {db.store.now}" }
+  }
+
+  if moment > last_moment {
+    fail Refused { reason: "the clock can't pass the year 9999" }
+  }
+
+  db.apply(:set_clock(moment))
+}
+
+fn start_session(edit db: Database, search: Search) -> Ticket {
+  // The ticket is for the first page, and the store keeps its snapshot for as long as was asked.
+  claim if succeeds {
+    browsing.is_backed(result, db.store)
+      and result.cursor is :start
+      and result.expires == db.store.now + search.terms.lifetime
+      and result.snapshot == (old db).store.snapshot_for(search.terms).revision
+  }
+
+  expires = db.store.now + search.terms.lifetime
+  if expires > last_moment {
+    fail Refused { reason: "a token can't outlast the year 9999" }
+  }
+
+  snapshot = db.store.snapshot_for(search.terms)
+  db.apply(:keep(snapshot))
+  Ticket { snapshot: snapshot.revision, expires, filter: search.filter, size: search.size }
+}
+
+fn Visitors.token(self, name: Name, direction: Direction) -> Text {
+  @tokens.get((name, direction)) else fail Refused { reason: "{name} has no {direction.name} page" }
+}
+
+fn Visitors.follow(edit self, name: Name, text: Str, db: Database) -> Text {
+  ticket = token.read(text, db.secret()) catch refusal { fail Refused { reason: refusal.message } }
+  @show(name, ticket, db)
+}
+
+fn Visitors.show(edit self, name: Name, ticket: Ticket, db: Database) -> Text {
+  view = browsing.view(db.store, ticket) catch refusal { fail Refused { reason: refusal.message } }
+  var answer = "{name}: {snapshot_line(ticket.snapshot, ticket.expires, db.store.now)}"
+  for listing in view.listings { answer.add("  {listing_line(listing)}") }
+  for (direction, label, neighbor) in [
+    (Direction.previous, "prev", view.previous),
+    (Direction.next, "next", view.next),
+  ] {
+    if neighbor is some(offered) {
+      text = token.write(offered, db.secret())
+      answer.add("  {label} {text}\n")
+      @tokens[(name, direction)] = text
+    } else {
+      _ = @tokens.swap_remove((name, direction))
+    }
+  }
+
+  answer
+}
+
+// These are the operands that `put` takes.
+fn listing_line(listing: Listing) -> Text {
+  "{listing.id} {listing.date} {shlex.quote(listing.city)} {shlex.quote(listing.artist)}\n"
+}
+
+fn snapshot_line(number: Int, expires: Moment, now: Moment) -> Text {
+  if now >= expires { return "snapshot {number}, expired\n" }
+  "snapshot {number}, expires in {time.format_duration(expires - now)}\n"
+}
+
+fn clean_up(edit db: Database) -> Text {
+  had_versions = db.store.index.version_count()
+  had_snapshots = db.store.snapshots.size
+  db.clean_up()
+  versions = (had_versions - db.store.index.version_count()).with_noun("version", "versions")
+  snapshots = (had_snapshots - db.store.snapshots.size).with_noun("snapshot", "snapshots")
+  "removed {versions} and {snapshots}\n"
+}
+
+fn status(state: store.Store) -> Text {
+  listings = state.index.listing_count().with_noun("listing", "listings")
+  versions = state.index.version_count().with_noun("version", "versions")
+  var answer = "{listings} in {versions} at {state.now}\n"
+  for (number, snapshot) in state.snapshots.pairs() {
+    answer.add("  {snapshot_line(number, snapshot.expires, state.now)}")
+  }
+
+  answer
+}
