@@ -1,6 +1,8 @@
 // These tests run the real main on a simulated machine.
 import tasks
-import server/scenarios { CommandResult, run_command, start_command }
+import server/scenarios {
+  CommandResult, becomes_true, check_all_or_nothing, check_concurrent, run_command, start_command,
+}
 
 const three_concerts = """
   put 1 2027-03-01 Oslo Aurora
@@ -156,5 +158,73 @@ test "a missing script, a damaged store and lost output are each reported" with 
       exit_code: 3,
       stderr: "listings: the store is damaged: log.a is missing or cut short\n",
     }
+  })
+}
+
+// Each of these can be run twice with the same effect as once.
+table Job         | script: Str {
+  edit_and_browse | "move 1 2027-04-01\nput 4 2027-03-03 Oslo Susanne\nbrowse bo fresh=0s"
+  clean_up        | "clock 1970-01-01T00:10:00Z\nmove 2 2027-04-02\ncleanup"
+  look            | "get 1\nget 2"
+}
+
+// Leaves two snapshots open, of which `clean_up` ends the second. Returns a command that prints the
+// store's state, and a page of the first snapshot.
+fn open_two_snapshots() -> Text {
+  next = token_in(run("browse ann size=1").stdout, "next")
+  expect run("move 2 2027-03-20\nbrowse cy fresh=0s ttl=5m\ndelete 3").exit_code == 0
+  scenarios.write_file("state", "status\nget 1\nget 2\nresume ann {next}\nnext ann")
+  "db state"
+}
+
+test "whatever fails, a batch is saved whole or not at all, and old tokens work" with scenarios {
+  job = each(Job.edit_and_browse, Job.clean_up)
+  with_store(
+    () => check_all_or_nothing(
+      "db",
+      input: job.script,
+      reads: [open_two_snapshots()],
+      ignored_files: ["db/head", "db/log.a", "db/log.b"],
+    )
+  )
+}
+
+test "whatever fails, a new store can still be made" with scenarios {
+  scenarios.run(main, autostart: false, files: [("state", "status")], () => {
+    check_all_or_nothing("db", input: three_concerts, reads: ["db state"], ignored_files: [
+      "db/head", "db/log.a", "db/log.b",
+    ])
+  })
+}
+
+test "two runs at once act as if one ran after the other" with scenarios {
+  (first, second) = (each(Job.all), each(Job.all))
+  with_store(() => {
+    check_concurrent(
+      "db",
+      "db",
+      reads: [open_two_snapshots()],
+      first_input: first.script,
+      second_input: second.script,
+    )
+  })
+}
+
+test "a token that's been printed survives a power cut in the middle of the run" with scenarios {
+  with_store(() => {
+    process = start_command("db")
+    process.type_text("browse ann size=2\nmove 3 2027-01-01\ncommit\ndelete 1\n")
+    expect becomes_true(1m, () => process.stdout().ends_with("committed\n"))
+    scenarios.main_host().power_loss()
+
+    result = run("get 1\nget 3\nresume ann {token_in(process.stdout(), "next")}")
+    expect without_tokens(result.stdout) == """
+      1 2027-03-01 Oslo Aurora
+      3 2027-01-01 Oslo Sigrid
+      ann: snapshot 1, expires in 15m0s
+        3 2027-03-02 Oslo Sigrid
+        prev
+
+      """
   })
 }
