@@ -35,7 +35,7 @@ fn replay(saved: [u8]) -> Store {
 pub fn Database.secret(self) -> read Secret { @journal.secret() }
 
 pub fn Database.apply(edit self, change: Change) {
-  require @store.allows(change)
+  proved require @store.allows(change)
 
   bytes.encode_to(change, edit @unsaved)
   @store.apply(change)
