@@ -1,0 +1,57 @@
+#!/usr/bin/env python3
+"""Pages through a million listings, with edits between the pages and restarts along the way."""
+import os
+import random
+import subprocess
+
+LISTINGS = 1_000_000
+PAGE_SIZE = 500
+RUNS = 2
+rng = random.Random(1)
+
+
+def any_date():
+    return f"2027-{rng.randint(1, 12):02}-{rng.randint(1, 28):02}"
+
+
+def run(lines):
+    done = subprocess.run([os.environ["PROGRAM"], "db"], input="\n".join(lines), text=True,
+                          stdout=subprocess.PIPE, check=True)
+    return done.stdout.splitlines()
+
+
+def store_bytes():
+    return sum(entry.stat().st_size for entry in os.scandir("db"))
+
+
+rows = [(any_date(), number) for number in range(LISTINGS)]
+run(f"put {number} {date} Oslo Band" for date, number in rows)
+loaded_bytes = store_bytes()
+
+seen, moved = [], set()
+opening = f"browse ann size={PAGE_SIZE} ttl=30d"
+for _ in range(RUNS):
+    script = [opening]
+    for _ in range(LISTINGS // PAGE_SIZE // RUNS - 1):
+        for number in rng.choices(range(LISTINGS), k=50):
+            moved.add(number)
+            script.append(f"move {number} {any_date()}")
+        # Bo's snapshots come and go meanwhile, and match nothing, so they print no listings.
+        script += ["browse bo fresh=0s ttl=1m from=2030-01-01", "wait 1s", "next ann"]
+
+    for line in run(script + ["cleanup"]):
+        words = line.split()
+        if words[0].isdigit():
+            seen.append((words[1], int(words[0])))
+        elif words[0] == "next":
+            opening = f"resume ann {words[1]}"
+
+assert seen == sorted(rows), "the pages aren't the snapshot, in order"
+
+# Once only Ann is left, a moved listing has her version and the current one, and none between.
+status = run(["wait 1m", "cleanup", "status"])[1]
+assert status.startswith(f"{LISTINGS:,} listings in {LISTINGS + len(moved):,} versions"), status
+
+status = run(["wait 30d", "cleanup", "status"])[1]
+assert status.startswith(f"{LISTINGS:,} listings in {LISTINGS:,} versions"), status
+assert store_bytes() < loaded_bytes * 1.01, "cleanup didn't give the space back"
