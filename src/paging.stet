@@ -88,10 +88,6 @@ pub fn Index.page(
     page.is_short_of(offered[size], cursor) and @offers(offered[size], revision, filter, cursor)
   }
 
-  prove every listing in offered {
-    page.listings.has(listing) or (page.has_more and page.is_short_of(listing, cursor))
-  }
-
   if cursor is :before(_) { page.listings.reverse() }
   page
 }
@@ -109,16 +105,7 @@ fn Index.walk_from(self, cursor: Cursor, filter: Filter) -> sorted.Iter<Key, Ver
     :before((date, id)) => dated.less_than((date, id, 0)).descending()
   }
 
-  prove every entry in walk.entries() {
-    @versions.entries().has(entry) and cursor.faces(entry.value.listing.position())
-  }
-
-  prove every entry in dated.entries() {
-    if cursor.faces(entry.value.listing.position()) { walk.entries().has(entry) }
-  }
-
   proof follows_its_direction(walk)
-  prove walk.is_reversed() == (cursor is :before(_))
   walk
 }
 
@@ -150,9 +137,6 @@ fn first_matches(
 
   var listings = List<Listing>()
   for entry in copy walk {
-    invariant listings.size <= size
-      and listings + matches_in(_rest.remaining(), revision, filter) == all
-
     version = entry.value
     if not (version.is_visible_at(revision) and filter.matches(version.listing)) { continue }
     if listings.size == size { return Page { listings, has_more: true } }

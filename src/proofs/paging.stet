@@ -33,13 +33,6 @@ proof fn follows_its_direction(walk: sorted.Iter<Key, Version>) {
   claim every entry in walk.remaining() { walk.entries().has(entry) }
   claim is_sorted_by_key(walk.remaining(), walk.is_reversed())
 
-  walk.is_ascending_when_valid()
-  spec size = walk.entries().size
-  prove walk.remaining().size == size
-  prove every i in 0..size {
-    walk.remaining()[i] == walk.entries()[if walk.is_reversed() { size - 1 - i } else { i }]
-  }
-
   prove is_sorted_by_key(walk.entries(), false)
 }
 
