@@ -18,3 +18,19 @@ SPEC.md is a brief, so these were decided without the owner.
 4. Cleanup keeps the current versions and those that unexpired snapshots see, and nothing else.
 5. An edit or a token that I've been shown survives a restart, a kill or a power cut.
 6. A token that's expired, altered or from another store is refused. It never gives me a wrong page.
+
+## Other rules
+- A token stops working at the instant that it expires, even if a later visitor keeps its snapshot open.
+- A visitor only considers the newest snapshot. Snapshots are numbered from 1, and no number is reused.
+- A version that's replaced before any snapshot is opened on it is dropped at once.
+- Cleanup also runs unasked at the end of a batch that takes the log past 64 KiB and past twice its
+  size after the last cleanup.
+- The clock can't go back, and neither it nor a token's life can pass the year 9999.
+- A city, an artist or a visitor's name can't be blank or hold control characters, and a visitor's
+  can't hold `=`.
+- A refused command changes nothing, so that visitor's `next` and `prev` stay as they were.
+- A search with no matches has one empty page, and no tokens.
+- A damaged store is refused and left as it is. Nothing repairs it.
+- The key that signs tokens is in the file head, which only its owner can read. A copy or a restored
+  backup has the same key, so it counts as the same store. Once it has been edited separately, it may
+  answer the original's tokens from its own snapshots.

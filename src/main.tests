@@ -61,6 +61,23 @@ test "a visitor's pages stay steady while an editor moves a concert" with scenar
   })
 }
 
+const demo: [u8] = embed "../examples/demo.txt"
+
+test "the demo does what its comments say" with scenarios {
+  scenarios.run(main, autostart: false, () => {
+    result = run_command("db", input: demo)
+    expect result.exit_code == 0
+    for line in [
+      "bo: snapshot 1,",
+      "cy: snapshot 2,",
+      "5 2027-03-09",
+      "removed 1 version and 1 snapshot",
+    ] {
+      expect result.stdout.contains(line)
+    }
+  })
+}
+
 test "a token works in later runs, both ways, until it expires" with scenarios {
   with_store(() => {
     first = run("browse ann size=2")
