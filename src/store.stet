@@ -72,7 +72,7 @@ pub spec fn Store.preserves(self, earlier: Store) -> Bool {
 }
 
 pub fn Store.apply(edit self, change: Change) {
-  require @allows(change)
+  proved require @allows(change)
   claim @preserves(old self)
   claim @now == if change is :set_clock(time) { time } else { old @now }
   claim if change is :keep(snapshot) { @snapshots.get(snapshot.revision) == snapshot }

@@ -130,6 +130,10 @@ test "a store's history rebuilds it exactly" (steps: List<Step>) {
   }
 
   var rebuilt = Store.new()
-  store.history(change => rebuilt.apply(change))
+  store.history(change => {
+    expect rebuilt.allows(change)
+    rebuilt.apply(change)
+  })
+
   expect rebuilt.contents() == store.contents()
 }
