@@ -80,7 +80,8 @@ These are proved of the store in memory:
   even when dates tie, and nothing else. Paging backward gets the earlier ones in the same way. That
   holds whatever edits, visitors and cleanups come between the pages, and only expiry can get a page
   refused (src/proofs/browsing.stet).
-- Every page but the farthest is full, and an expired token gets no page.
+- Every page but the farthest is full, a visitor who has turned a page can turn back, and an expired
+  token gets no page.
 - A new visitor gets the current listings, or an unexpired snapshot that was current more recently
   than their `fresh`. So they never miss an edit that old. No snapshot is opened while the newest
   would do.

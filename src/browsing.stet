@@ -43,6 +43,15 @@ pub fn view(store: Store, ticket: Ticket) -> View {
     )
   }
 
+  // A visitor who has turned a page can always turn back.
+  claim if succeeds and ticket.cursor is :after(_) and result.listings.first() is some(first) {
+    result.previous == Ticket { ..ticket, cursor: :before(first.position()) }
+  }
+
+  claim if succeeds and ticket.cursor is :before(_) and result.listings.last() is some(last) {
+    result.next == Ticket { ..ticket, cursor: :after(last.position()) }
+  }
+
   if store.now >= ticket.expires { fail Refusal.expired }
   if not is_backed(ticket, store) { fail Refusal.invalid }
   ticket.view_of(store.index.page(ticket.snapshot, ticket.filter, ticket.cursor, ticket.size))
