@@ -3,6 +3,7 @@ import tasks
 import server/scenarios {
   CommandResult, becomes_true, check_all_or_nothing, check_concurrent, run_command, start_command,
 }
+import ./printed { token_in, without_tokens }
 
 const three_concerts = """
   put 1 2027-03-01 Oslo Aurora
@@ -19,23 +20,6 @@ fn with_store(scene: fn()) {
 }
 
 fn run(script: Str) -> CommandResult { run_command("db", input: script) }
-
-// Tokens differ from store to store, so this leaves only their labels.
-fn without_tokens(output: Str) -> Text {
-  output.lines()
-    .map(line => if line.starts_with("  next ") or line.starts_with("  prev ") {
-      "{line[..6]}\n"
-    } else {
-      "{line}\n"
-    })
-    .join("")
-}
-
-// Returns the last token with this label.
-fn token_in(output: Str, label: Str) -> Text {
-  line = output.lines().last_where(line => line.starts_with("  {label} ")) else panic("no token")
-  line[7..]
-}
 
 test "a visitor's pages stay steady while an editor moves a concert" with scenarios {
   with_store(() => {

@@ -1,0 +1,86 @@
+// Opens files and follows tokens that an earlier build wrote. The scripts beside them say how they
+// were made. Never make them again to pass a test: users have files and tokens just like them. If
+// the format changes, keep reading these, and add a store in the new format.
+import server/scenarios { CommandResult, run_command }
+import ./main
+import ./printed { without_tokens }
+
+const first = embed "earlier_build/first/"    // This log has only been added to.
+const second = embed "earlier_build/second/"  // A cleanup has rewritten this one.
+
+// Ann's tokens have every part of a filter, and Bo's has none.
+const ann_next = "479PabQdWQScvdnUhS6hlq850Q35_PoBhGEKuBX6boaMGZVRGY9RSFRoZSBPd2xzR1Ryb21zw7jBp2ZiGZJRAx4BtL9qemQGAg"
+const ann_previous = "mRbHBpILrqoKDJA5hS6hlq850Q35_PoBhGEKuBX6boaMGZVRGY9RSFRoZSBPd2xzR1Ryb21zw7jBe8diGZNRH_________9_HgG0v2p6ZAYC"
+const bo_next = "exV1oQNAsNliqWUyhS6hlq850Q35_PoChGEKuBX6boaM4ODg4MGnZmIZjlEBHgGXv5d5ZAYB"
+
+fn with_earlier_store(is_rewritten: Bool, scene: fn()) {
+  scenarios.run(main.main, autostart: false, () => {
+    if is_rewritten {
+      for (name, contents) in second { scenarios.write_file("db/{name}", contents) }
+    } else {
+      for (name, contents) in first { scenarios.write_file("db/{name}", contents) }
+    }
+
+    scene()
+  })
+}
+
+fn run(script: Str) -> CommandResult {
+  result = run_command("db", input: script)
+  CommandResult { ..result, stdout: without_tokens(result.stdout) }
+}
+
+test "an earlier build's log has its listings, snapshots and clock" with scenarios {
+  with_earlier_store(false, () => {
+    expect run("status\nbrowse cy fresh=0s").stdout == """
+      6 listings in 9 versions at 2027-01-07T12:01:00.000001Z
+        snapshot 1, expires in 59m0s
+        snapshot 2, expired
+      cy: snapshot 3, expires in 15m0s
+        1 2027-03-01 'Tromsø' 'The Owls'
+        4 2027-03-05 Oslo 'The Owls'
+        5 2027-03-05 'Tromsø' Aurora
+        9223372036854775807 2027-03-06 'Tromsø' 'The Owls'
+        6 2027-03-09 'Tromsø' 'The Owls'
+        3 2027-03-21 'Tromsø' 'The Owls'
+
+      """
+  })
+}
+
+test "so has one that its cleanup rewrote" with scenarios {
+  with_earlier_store(true, () => {
+    expect run("status\nget 7\nbrowse cy fresh=61s size=1\nbrowse di fresh=60s size=1").stdout
+      == """
+        7 listings in 9 versions at 2027-01-07T12:01:00.000001Z
+          snapshot 1, expires in 59m0s
+        7 2027-02-01 Bergen Sigrid
+        cy: snapshot 1, expires in 15m0s
+          1 2027-03-01 'Tromsø' 'The Owls'
+          next
+        di: snapshot 3, expires in 15m0s
+          7 2027-02-01 Bergen Sigrid
+          next
+
+        """
+  })
+}
+
+test "an earlier build's tokens work until they expire, whatever this one writes" with scenarios {
+  (is_rewritten, change) = (each(false, true), each("", "delete 3", "delete 3\ncleanup"))
+  with_earlier_store(is_rewritten, () => {
+    expect run(change).exit_code == 0
+    expect run("resume ann {ann_next}\nresume ann {ann_previous}").stdout == """
+      ann: snapshot 1, expires in 59m0s
+        9223372036854775807 2027-03-06 'Tromsø' 'The Owls'
+        prev
+      ann: snapshot 1, expires in 59m0s
+        2 2027-03-05 'Tromsø' 'The Owls'
+        3 2027-03-05 'Tromsø' 'The Owls'
+        next
+
+      """
+    expect run("resume bo {bo_next}\nwait 59m\nresume ann {ann_next}").stdout
+      == "line 1 refused: the token has expired\nline 3 refused: the token has expired\n"
+  })
+}

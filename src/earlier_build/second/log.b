@@ -1,0 +1,1 @@
+Ájä—¿—ydÁœð„+Ø]ún†ŒŽQHThe OwlsGTromsÃ¸Áœð„+Ø]ún†Œ’QHThe OwlsGTromsÃ¸Áœð„+Ø]ún†Œ’QHThe OwlsGTromsÃ¸Áœð„+Ø]ún†Œ’QHThe OwlsDOsloÁœð„+Ø]ún†Œ’QFAuroraGTromsÃ¸Áœð„+Ø]ún†Œ“QÿÿÿÿÿÿÿHThe OwlsGTromsÃ¸Áœð„+Ø]ún†Œ–QHThe OwlsGTromsÃ¸Á3zƒ²[Ž¹ù,”yd´¿jzdÁÕ9Áˆ#ÁÕ9Áˆ#Áœð„+Ø]ún†Œ¢QHThe OwlsGTromsÃ¸ÁÕ9Áœð„+Ø]ún†ŒrQFSigridFBergen
