@@ -1,30 +1,37 @@
 // Compares the whole program with a slow, plain model that's written from SPEC.md and README.md. It
 // copies the whole table for each snapshot, and pages by offset. It calls none of the program's
-// code.
+// code. A script can span several runs, and follow the tokens that earlier ones printed.
 import random
 import server/scenarios { run_command }
 import ./main
+import ./printed { tokens_in, without_tokens }
 
 type Few = Int where 0 <= it <= 2
 type Id = Int where 0 <= it <= 4
 type Visitor = ann | bo
 type City = oslo | bergen
+type Artist = aurora | sigrid
 
-data Search { size: Few, city: City?, from: Few?, to: Few?, fresh: Few, ttl: Few }
+data Search { size: Few, city: City?, artist: Artist?, from: Few?, to: Few?, fresh: Few, ttl: Few }
 
 type Step =
-  | put(Id, Few, City)
+  | put(Id, Few, City, Artist)
   | move(Id, Few)
   | delete(Id)
+  | get(Id)
   | browse(Visitor, Search)
   | next(Visitor)
   | prev(Visitor)
+  | resume(Visitor, tokens_back: u8)  // This follows any token that an earlier run printed.
   | wait
   | cleanup
+  | status
+  | commit
   | restart
+  | end_run(is_power_cut: Bool)
 
 // Each edit gives its row a new serial number, which stands for the version.
-data Row { id: Int, day: Int, city: City, serial: Int }
+data Row { id: Int, day: Int, city: City, artist: Artist, serial: Int }
 data Snapshot { number: Int, rows: List<Row>, current_at: Int, expires: Int }
 data Session { number: Int, rows: List<Row>, size: Int, offset: Int, expires: Int }
 
@@ -33,14 +40,21 @@ type Model {
   rows: List<Row> = [],
   serial: Int = 0,
   snapshots: List<Snapshot> = [],
+  stored: Set<Int> = Set(),  // The versions that a snapshot has held, until a cleanup drops them.
   opened: Int = 0,
-  is_edited: Bool = true,  // Since the newest snapshot was opened.
+  is_edited: Bool = true,       // Since the newest snapshot was opened.
+  offered: List<Session> = [],  // The page that each token leads to, in the order of printing.
+  tokens: List<Text> = [],      // Their text, which is only known once their run has ended.
+
+  // The rest is about this run.
   sessions: Map<Visitor, Session> = Map(),
   script: List<Text> = [],
   output: Text = "",
 }
 
 fn date(day: Int) -> Text { "2027-03-0{day + 1}" }
+
+fn Row.line(self) -> Text { "{@id} {date(@day)} {@city.name} {@artist.name}" }
 
 fn Model.refuse(edit self, reason: Str) { @output.add("line {@script.size} refused: {reason}\n") }
 
@@ -55,6 +69,7 @@ fn Model.browse(edit self, visitor: Visitor, search: Search) {
   ttl = 1 + 2 * search.ttl
   var line = "browse {visitor.name} size={search.size + 1} fresh={search.fresh}s ttl={ttl}s"
   if search.city is some(city) { line.add(" city={city.name}") }
+  if search.artist is some(artist) { line.add(" artist={artist.name}") }
   if search.from is some(day) { line.add(" from={date(day)}") }
   if search.to is some(day) { line.add(" to={date(day)}") }
   @script.push(line)
@@ -69,6 +84,7 @@ fn Model.browse(edit self, visitor: Visitor, search: Search) {
   if not can_join {
     @opened += 1
     @snapshots.push(Snapshot { number: @opened, rows: @rows, current_at: @now, expires: 0 })
+    @stored.extend(@rows.map(row => row.serial))
     @is_edited = false
   }
 
@@ -78,6 +94,7 @@ fn Model.browse(edit self, visitor: Visitor, search: Search) {
   rows = joined.rows
     .filter(
       row => (search.city else row.city) == row.city
+        and (search.artist else row.artist) == row.artist
         and (search.from else 0) <= row.day <= (search.to else 2)
     )
     .sorted_by(row => (row.day, row.id))
@@ -94,43 +111,69 @@ fn Model.show(edit self, visitor: Visitor, take session: Session) {
   if @now >= session.expires { return @refuse("the token has expired") }
   @output.add("{visitor.name}: snapshot {session.number}, expires in {session.expires - @now}s\n")
   for row in session.rows[session.offset..].first_items(session.size) {
-    @output.add("  {row.id} {date(row.day)} {row.city.name} band\n")
+    @output.add("  {row.line()}\n")
   }
 
-  if session.offset > 0 { @output.add("  prev\n") }
-  if session.offset + session.size < session.rows.size { @output.add("  next\n") }
+  for (label, pages) in [("prev", -1), ("next", 1)] {
+    @offered.push(session.turned(pages) else continue)
+    @output.add("  {label}\n")
+  }
+
   @sessions[visitor] = session
 }
 
-fn Model.turn(edit self, visitor: Visitor, pages: Int, direction: Str) {
-  if @sessions.get(visitor) is some(session) {
-    offset = session.offset + pages * session.size
-    if 0 <= offset < session.rows.size { return @show(visitor, Session { ..session, offset }) }
-  }
-
-  @refuse("{visitor.name} has no {direction} page")
+fn Session.turned(self, pages: Int) -> Session? {
+  offset = @offset + pages * @size
+  if 0 <= offset < @rows.size { Session { ..self, offset } } else { none }
 }
 
-// The status shows how many versions cleanup kept.
-fn Model.clean_up(edit self) {
-  @script.extend(["cleanup", "status"])
+fn Model.turn(edit self, visitor: Visitor, pages: Int, direction: Str) {
+  session = @sessions.get(visitor)?.turned(pages)
+    else return @refuse("{visitor.name} has no {direction} page")
+  @show(visitor, session)
+}
+
+fn Model.version_count(self) -> Int { @stored.union(Set.of(@rows.map(row => row.serial))).size }
+
+// Returns the report that `cleanup` prints.
+fn Model.clean_up(edit self) -> Text {
+  (had_versions, had_snapshots) = (@version_count(), @snapshots.size)
   now = @now
   @snapshots.retain(snapshot => now < snapshot.expires)
-  kept = Set.of((@rows + @snapshots.flat_map(snapshot => snapshot.rows)).map(row => row.serial))
+  needed = Set.of((@rows + @snapshots.flat_map(snapshot => snapshot.rows)).map(row => row.serial))
+  @stored = @stored.intersection(needed)
+
+  versions = (had_versions - @version_count()).with_noun("version", "versions")
+  snapshots = (had_snapshots - @snapshots.size).with_noun("snapshot", "snapshots")
+  "removed {versions} and {snapshots}\n"
+}
+
+fn Model.print_status(edit self) {
   listings = @rows.size.with_noun("listing", "listings")
-  @output.add(
-    "{listings} in {kept.size.with_noun("version", "versions")} at {Moment.from_seconds(now)}\n"
-  )
+  versions = @version_count().with_noun("version", "versions")
+  @output.add("{listings} in {versions} at {Moment.from_seconds(@now)}\n")
   for snapshot in @snapshots {
-    @output.add("  snapshot {snapshot.number}, expires in {snapshot.expires - now}s\n")
+    life = if @now < snapshot.expires { "expires in {snapshot.expires - @now}s" } else { "expired" }
+    @output.add("  snapshot {snapshot.number}, {life}\n")
   }
+}
+
+// Gives the script so far to the real program, and compares the outputs.
+fn Model.end_run(edit self) {
+  result = run_command("db", input: @script.join("\n"))
+  expect without_tokens(result.stdout) == @output and result.stderr == ""
+  expect result.exit_code == u8(@output.contains("refused"))
+
+  @tokens.extend(tokens_in(result.stdout))
+  (@sessions, @script, @output) = (Map(), [], "")
 }
 
 fn Model.take_step(edit self, step: Step) {
   match step {
-    :put(id, day, city) => {
-      @script.push("put {id} {date(day)} {city.name} band")
-      @replace_row(id, Row { id, day, city, serial: 0 })
+    :put(id, day, city, artist) => {
+      row = Row { id, day, city, artist, serial: 0 }
+      @script.push("put {row.line()}")
+      @replace_row(id, row)
     }
     :move(id, day) => {
       @script.push("move {id} {date(day)}")
@@ -142,6 +185,11 @@ fn Model.take_step(edit self, step: Step) {
       if not @rows.any(row => row.id == id) { return @refuse("there's no listing {id}") }
       @replace_row(id, none)
     }
+    :get(id) => {
+      @script.push("get {id}")
+      row = @rows.first_where(row => row.id == id) else return @refuse("there's no listing {id}")
+      @output.add("{row.line()}\n")
+    }
     :browse(visitor, search) => @browse(visitor, search)
     :next(visitor) => {
       @script.push("next {visitor.name}")
@@ -151,40 +199,46 @@ fn Model.take_step(edit self, step: Step) {
       @script.push("prev {visitor.name}")
       @turn(visitor, -1, "previous")
     }
+    :resume(visitor, tokens_back) => if not @tokens.is_empty() {
+      at = @tokens.size - 1 - Int(tokens_back) % @tokens.size
+      @script.push("resume {visitor.name} {@tokens[at]}")
+      @show(visitor, @offered[at])
+    }
     :wait => {
       @script.push("wait 1s")
       @now += 1
     }
-    :cleanup => @clean_up()
+    :cleanup => {
+      @script.push("cleanup")
+      @output.add(@clean_up())
+      @take_step(:status)
+    }
+    :status => {
+      @script.push("status")
+      @print_status()
+    }
+    :commit => {
+      @script.push("commit")
+      @output.add("committed\n")
+    }
     :restart => @script.push("restart")
+    :end_run(is_power_cut) => {
+      @end_run()
+      if is_power_cut { scenarios.main_host().power_loss() }
+    }
   }
-}
-
-// Leaves out the tokens, and cleanup's own report, which the model doesn't predict.
-fn comparable(output: Str) -> Text {
-  output.lines()
-    .filter(line => not line.starts_with("removed "))
-    .map(line => if line.starts_with("  next ") or line.starts_with("  prev ") {
-      "{line[..6]}\n"
-    } else {
-      "{line}\n"
-    })
-    .join("")
 }
 
 fn compare(steps: [Step]) {
-  var model = Model {}
-  for id in 0..=4 {
-    model.take_step(:put(id, id % 2, if id == 2 { :bergen } else { :oslo }))
-  }
-
-  for step in steps { model.take_step(step) }
-  model.clean_up()
-
   scenarios.run(main.main, autostart: false, () => {
-    result = run_command("db", input: model.script.join("\n"))
-    expect comparable(result.stdout) == model.output and result.stderr == ""
-    expect result.exit_code == u8(model.output.contains("refused"))
+    var model = Model {}
+    for id in 0..=4 {
+      model.take_step(:put(id, id % 2, City.all[Int(id == 2)], Artist.all[Int(id == 3)]))
+    }
+
+    for step in steps { model.take_step(step) }
+    model.take_step(:cleanup)
+    model.end_run()
   })
 }
 
@@ -192,30 +246,41 @@ test "any short script gives the model's output" (steps: List<Step>) with scenar
   compare(steps)
 }
 
+fn rarely<T: Copy>(edit rng: random.Rng, choices: [T]) -> T? {
+  if rng.below(6) > 0 { return none }
+  choices[rng.below(choices.size)]
+}
+
 // Generated scripts seldom turn many pages before a token expires, so this one favors that.
 test "a long, busy script gives the model's output" with scenarios {
   var rng = random.new(each(0..20))
-  steps = List.filled_by(300, _ => {
+  steps = List.filled_by(500, _ => {
     visitor = Visitor.all[rng.below(2)]
     id = rng.below(5)
     few = rng.below(3)
-    match rng.below(20) {
-      0..=1 => Step.put(id, few, City.all[rng.below(2)])
+    match rng.below(30) {
+      0..=1 => Step.put(id, few, City.all[rng.below(2)], Artist.all[rng.below(2)])
       2..=4 => :move(id, few)
       5 => :delete(id)
-      6..=7 => :browse(visitor, Search {
+      6..=8 => :browse(visitor, Search {
         size: rng.below(2),
-        city: none,
-        from: none,
-        to: none,
+        city: rarely(edit rng, City.all),
+        artist: rarely(edit rng, Artist.all),
+        from: rarely<Few>(edit rng, [0, 1, 2]),
+        to: rarely<Few>(edit rng, [0, 1, 2]),
         fresh: few,
         ttl: rng.below(3),
       })
-      8..=12 => :next(visitor)
-      13..=16 => :prev(visitor)
-      17 => :wait
-      18 => :cleanup
-      else => :restart
+      9..=13 => :next(visitor)
+      14..=17 => :prev(visitor)
+      18..=21 => :resume(visitor, u8(rng.below(12)))
+      22 => :wait
+      23 => :cleanup
+      24 => :restart
+      25 => :get(id)
+      26 => :status
+      27 => :commit
+      else => :end_run(few == 0)
     }
   })
 
