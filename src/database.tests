@@ -58,6 +58,25 @@ test "a store that's never told to clean up stays small" {
   }
 }
 
+// Adds about this many bytes to the log, and returns whether the store then cleaned up.
+fn cleans_up_after(added_bytes: Size) -> Bool {
+  with_database((edit database) => {
+    visit(edit database)
+    database.apply(:set_clock(database.store.now + 15m))
+    id = database.store.index.listing_count()
+    database.apply(:put(Listing { ..concert(id, 10), artist: "x".repeat(added_bytes) }))
+  })
+
+  Database.open("db").store.snapshots.is_empty()
+}
+
+test "cleanup runs unasked once the log is past 64 KiB, and past twice its last size" {
+  expect not cleans_up_after(65_000)
+  expect cleans_up_after(1_000)
+  expect not cleans_up_after(65_000)
+  expect cleans_up_after(2_000)
+}
+
 test "a log that makes no sense is reported" {
   expect replay([255]) fails Damaged { .. }
   expect replay(bytes.encode(Change.set_clock(Moment.epoch() - 1s))) fails Damaged { .. }

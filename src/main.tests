@@ -190,6 +190,46 @@ test "whatever fails, a batch is saved whole or not at all, and old tokens work"
   )
 }
 
+// Ends the second of those snapshots, and writes enough for the store to clean up unasked.
+fn flood() -> Text {
+  "clock 1970-01-01T00:10:00Z\nput 9 2027-03-01 Oslo {"x".repeat(64 * 1024)}\ndelete 9\n"
+}
+
+test "a live token keeps its pages through a cleanup that nobody asked for" with scenarios {
+  with_store(() => {
+    next = token_in(run("browse ann size=2").stdout, "next")
+    expect run("move 2 2027-03-20\nbrowse cy fresh=0s ttl=5m\ndelete 2\ndelete 3").exit_code == 0
+
+    // The token is followed in the run that cleaned up, and again from the rewritten files.
+    look = "status\nresume ann {next}\nprev ann\n"
+    seen = """
+      1 listing in 3 versions at 1970-01-01T00:10:00.000Z
+        snapshot 1, expires in 5m0s
+      ann: snapshot 1, expires in 5m0s
+        3 2027-03-02 Oslo Sigrid
+        prev
+      ann: snapshot 1, expires in 5m0s
+        1 2027-03-01 Oslo Aurora
+        2 2027-03-01 Bergen 'The Owls'
+        next
+
+      """
+    expect without_tokens(run("{flood()}commit\n{look}").stdout) == "committed\n{seen}"
+    expect without_tokens(run(look).stdout) == seen
+  })
+}
+
+test "whatever fails in a cleanup that nobody asked for, old tokens work" with scenarios {
+  // After one cleanup, the next writes log.a in place of log.b.
+  earlier = each("", "cleanup")
+  with_store(() => {
+    expect run(earlier).exit_code == 0
+    check_all_or_nothing("db", input: flood(), reads: [open_two_snapshots()], ignored_files: [
+      "db/head", "db/log.a", "db/log.b",
+    ])
+  })
+}
+
 test "whatever fails, a new store can still be made" with scenarios {
   scenarios.run(main, autostart: false, files: [("state", "status")], () => {
     check_all_or_nothing("db", input: three_concerts, reads: ["db state"], ignored_files: [

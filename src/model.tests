@@ -27,6 +27,7 @@ type Step =
   | cleanup
   | status
   | commit
+  | flood  // This commits so much that the store cleans up unasked.
   | restart
   | end_run(is_power_cut: Bool)
 
@@ -221,6 +222,12 @@ fn Model.take_step(edit self, step: Step) {
       @script.push("commit")
       @output.add("committed\n")
     }
+    :flood => {
+      @script.extend(["put 9 {date(0)} oslo {"x".repeat(64 * 1024)}", "delete 9"])
+      @is_edited = true
+      @take_step(:commit)
+      _ = @clean_up()
+    }
     :restart => @script.push("restart")
     :end_run(is_power_cut) => {
       @end_run()
@@ -275,7 +282,7 @@ test "a long, busy script gives the model's output" with scenarios {
       14..=17 => :prev(visitor)
       18..=21 => :resume(visitor, u8(rng.below(12)))
       22 => :wait
-      23 => :cleanup
+      23 => if few == 0 { :flood } else { :cleanup }
       24 => :restart
       25 => :get(id)
       26 => :status
