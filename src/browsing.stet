@@ -52,6 +52,13 @@ pub fn view(store: Store, ticket: Ticket) -> View {
     result.next == Ticket { ..ticket, cursor: :after(last.position()) }
   }
 
+  // A session keeps its snapshot, search and expiry from page to page.
+  claim if succeeds {
+    (result.previous is not some(previous)
+        or previous == Ticket { ..ticket, cursor: previous.cursor })
+      and (result.next is not some(next) or next == Ticket { ..ticket, cursor: next.cursor })
+  }
+
   if store.now >= ticket.expires { fail Refusal.expired }
   if not is_backed(ticket, store) { fail Refusal.invalid }
   ticket.view_of(store.index.page(ticket.snapshot, ticket.filter, ticket.cursor, ticket.size))

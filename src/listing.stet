@@ -21,6 +21,13 @@ pub fn Listing.position(self) -> Position { (@date, @id) }
 pub data Filter { city: Name? = none, artist: Name? = none, from: Date? = none, to: Date? = none }
 
 pub fn Filter.matches(self, listing: Listing) -> Bool {
+  // The claims about pages all call this. A listing is left out only for one of these reasons.
+  claim result
+    == not ((@city is some(city) and listing.city != city)
+      or (@artist is some(artist) and listing.artist != artist)
+      or (@from is some(first) and listing.date < first)
+      or (@to is some(last) and listing.date > last))
+
   (@city is none or @city == listing.city)
     and (@artist is none or @artist == listing.artist)
     and (@from is not some(first) or first <= listing.date)

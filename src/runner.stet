@@ -18,6 +18,10 @@ pub fn Visitors.new() -> Visitors { Visitors {} }
 
 // Returns the answer, which is whole lines, or empty for a command that has nothing to say.
 pub fn run(command: Command, edit db: Database, edit visitors: Visitors) -> Text {
+  // No command changes what an unexpired snapshot shows, and a refused one changes nothing at all.
+  claim db.store.preserves(old db.store)
+  claim if fails { identical(db, old db) and identical(visitors, old visitors) }
+
   match command {
     :put(listing) => db.apply(:put(listing))
     :move(id, date) => db.apply(:put(Listing { ..find(db, id), date }))
@@ -60,6 +64,13 @@ fn start_session(edit db: Database, search: Search) -> Ticket {
       and result.expires == db.store.now + search.terms.lifetime
       and result.snapshot == (old db).store.snapshot_for(search.terms).revision
   }
+
+  // It's for the visitor's own search, and only a token that would outlast the clock is refused.
+  claim if succeeds {
+    result.filter == search.filter and result.size == search.size
+  }
+
+  claim succeeds == (old db.store.now + search.terms.lifetime <= last_moment)
 
   expires = db.store.now + search.terms.lifetime
   if expires > last_moment {

@@ -28,6 +28,9 @@ pub type Store {
     }
   }
 
+  // Nothing that's done to a store changes a visitor's pages.
+  claim every pub method { @preserves(old self) }
+
 // When an edit was made, and the first revision that shows it. Only proofs keep these.
 pub data Edit { at: Moment, revision: Revision }
 
@@ -76,6 +79,15 @@ pub fn Store.apply(edit self, change: Change) {
   claim @preserves(old self)
   claim @now == if change is :set_clock(time) { time } else { old @now }
   claim if change is :keep(snapshot) { @snapshots.get(snapshot.revision) == snapshot }
+
+  // Every edit is noted, with the revision that shows it, for the claims about freshness.
+  claim @edits
+    == if change is :put(_) | :delete(_) {
+      old @edits + [Edit { at: @now, revision: @index.revision }]
+    } else {
+      old @edits
+    }
+
   claim every listing: Listing {
     spec was_current = (old @index).shows(old @index.revision, listing)
     @index.shows(@index.revision, listing) == match change {
@@ -141,7 +153,7 @@ pub fn Store.snapshot_for(self, terms: Terms) -> Snapshot {
 
 // Forgets the expired snapshots, and the versions that nobody can see any more.
 pub fn Store.clean_up(edit self) {
-  claim @preserves(old self) and @now == old @now
+  claim @preserves(old self) and @now == old @now and @edits == old @edits
   claim every revision: Revision {
     @snapshots.has(revision) == ((old @snapshots).get(revision) is some(was) and @now < was.expires)
   }
