@@ -1,6 +1,9 @@
 // A store that's kept in files. Its journal has the history as of the last cleanup, and then every
 // change since.
+part proofs/database
+
 import bytes
+import ./contents { Log, encoded, replayed }
 import ./journal { Damaged, Journal }
 import ./store { Change, Store }
 import ./token { Secret }
@@ -21,12 +24,44 @@ pub fn Database.open(folder: Path) -> Database {
 }
 
 fn replay(saved: [u8]) -> Store {
+  // What a store has saved is always accepted, and gives the same store.
+  claim every earlier: Store {
+    if earlier.is_saved_as(saved) {
+      succeeds and result.is_same_as(earlier) and result.is_saved_as(saved)
+    }
+  }
+
   var state = Store.new(), at = 0
+  spec var count = 0
   while at < saved.size {
+    invariant count >= 0
+    invariant every log: Log {
+      if is_log(saved, log) {
+        count <= log.changes.size
+          and at == encoded(log.changes[..count]).size
+          and state.is_built_by(log.changes[..count])
+      }
+    }
+
+    prove every log: Log {
+      if is_log(saved, log) {
+        count < log.changes.size and is_next(saved, at, log.changes, count)
+      }
+    } by {
+      has_next(saved, log, count)
+    }
+
     change = bytes.try_decode_at<Change>(saved, edit at)
       else fail Damaged { reason: "the log is in an unknown format" }
     if not state.allows(change) { fail Damaged { reason: "the log has an impossible change" } }
     state.apply(change)
+    spec count += 1
+  }
+
+  prove every log: Log {
+    if is_log(saved, log) { count == log.changes.size }
+  } by {
+    has_next(saved, log, count)
   }
 
   state

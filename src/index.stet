@@ -61,6 +61,12 @@ pub spec fn Index.holds(self, version: Version) -> Bool {
   any entry in @versions.entries() { entry.value == version }
 }
 
+pub spec fn Index.current_version(self, id: Int) -> Version? { @versions.get(try @current.get(id)) }
+
+pub spec fn Index.holds_past(self, version: Version) -> Bool {
+  version.ended is not none and @holds(version)
+}
+
 pub fn Index.new() -> Index { Index {} }
 
 pub fn Index.listing_count(self) -> Size { @current.size }
@@ -85,7 +91,25 @@ pub fn Index.begin(edit self, revision: Revision) {
     @shows(at, listing) == (old self).shows(at, listing)
   }
 
+  claim every id: Int { @current_version(id) == (old self).current_version(id) }
+  claim every version: Version { @holds_past(version) == (old self).holds_past(version) }
+
   @revision = revision
+}
+
+// Whether a listing's earlier version is kept just if a closed revision shows it, and the other
+// listings are as they were.
+pub spec fn Index.has_retired(self, id: Id, earlier: Index) -> Bool {
+  (every other: Int {
+    other == id or @current_version(other) == earlier.current_version(other)
+  })
+    and every version: Version {
+      @holds_past(version)
+        == (earlier.holds_past(version)
+          or (earlier.current_version(id) is some(was)
+            and was.born < @revision
+            and version == Version { ..was, ended: @revision }))
+    }
 }
 
 // Deletes a listing from the current revision, if it's there.
@@ -94,6 +118,8 @@ pub fn Index.delete(edit self, id: Id) {
   claim every at: Revision, listing: Listing {
     @shows(at, listing) == ((old self).shows(at, listing) and (at < @revision or listing.id != id))
   }
+
+  claim @current_version(id) is none and @has_retired(id, old self)
 
   key = @current.swap_remove(id) else return
   edit version = @versions.get(key) else panic("a current key is in the index")
@@ -115,6 +141,9 @@ pub fn Index.put(edit self, take new: Listing) {
         (old self).shows(at, listing)
       }
   }
+
+  claim @current_version((old new).id) == Version { listing: old new, born: @revision }
+  claim @has_retired((old new).id, old self)
 
   @delete(new.id)
   version = Version { listing: new, born: @revision }

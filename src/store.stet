@@ -1,6 +1,7 @@
 // The store's state in memory: its clock, its index and its snapshots. This uses no files.
 import bytes { Bytes }
 import sorted { SortedMap }
+import ./contents { Contents, Log, encoded, replayed }
 import ./index { Index, Revision, Version }
 import ./listing { Id, Listing }
 import ./snapshots { Snapshot, Terms }
@@ -43,11 +44,19 @@ pub type Change =
 
 pub Change is Bytes { is_saved = true }
 
-pub fn Store.new() -> Store { Store {} }
+pub fn Store.new() -> Store {
+  claim result.is_built_by([]) and result.is_saved_as([])
+
+  Store {}
+}
 
 // Whether a change makes sense now. Time never goes back, a snapshot's life is never cut short, and
 // only the current revision can be called current.
 pub fn Store.allows(self, change: Change) -> Bool {
+  claim every held: Contents {
+    if @has(held) { result == held.allows(change) }
+  }
+
   match change {
     :put(_) | :delete(_) => true
     :set_clock(time) => @now <= time <= last_moment
@@ -74,8 +83,38 @@ pub spec fn Store.preserves(self, earlier: Store) -> Bool {
   }
 }
 
+// Whether two stores have the same clock, revision, snapshots and versions.
+pub spec fn Store.is_same_as(self, other: Store) -> Bool {
+  @now == other.now
+    and @index.revision == other.index.revision
+    and (every revision: Int { @snapshots.get(revision) == other.snapshots.get(revision) })
+    and (every version: Version { @index.holds(version) == other.index.holds(version) })
+}
+
+// Whether these bytes are a log of changes that turn a new store into this one.
+pub spec fn Store.is_saved_as(self, saved: [u8]) -> Bool {
+  opaque
+  any log: Log { saved == encoded(log.changes) and @is_built_by(log.changes) }
+}
+
+pub spec fn Store.is_built_by(self, changes: [Change]) -> Bool {
+  replayed(changes) is some(held) and @has(held)
+}
+
+pub spec fn Store.has(self, held: Contents) -> Bool {
+  @now == held.now
+    and @index.revision == held.revision
+    and (every revision: Int { @snapshots.get(revision) == held.snapshots.get(revision) })
+    and (every id: Int { @index.current_version(id) == held.current.get(id) })
+    and (every version: Version { @index.holds_past(version) == held.past.has(version) })
+}
+
 pub fn Store.apply(edit self, change: Change) {
   proved require @allows(change)
+  claim every held: Contents {
+    if (old self).has(held) { @has(held.after(change)) }
+  }
+
   claim @preserves(old self)
   claim @now == if change is :set_clock(time) { time } else { old @now }
   claim if change is :keep(snapshot) { @snapshots.get(snapshot.revision) == snapshot }
