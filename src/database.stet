@@ -23,7 +23,7 @@ pub fn Database.open(folder: Path) -> Database {
   Database { store: replay(opened.read()), journal: opened }
 }
 
-fn replay(saved: [u8]) -> Store {
+pub fn replay(saved: [u8]) -> Store {
   // What a store has saved is always accepted, and gives the same store.
   claim every earlier: Store {
     if earlier.is_saved_as(saved) {
@@ -89,13 +89,7 @@ pub fn Database.commit(edit self) {
     @clean_up()
   }
 
-  if @has_cleaned_up {
-    var history = List<u8>()
-    @store.history(change => bytes.encode_to(change, edit history))
-    @journal.replace(history)
-  } else {
-    @journal.append(@unsaved)
-  }
+  if @has_cleaned_up { @journal.replace(@store.history()) } else { @journal.append(@unsaved) }
 
   @unsaved = []
   @has_cleaned_up = false

@@ -180,6 +180,7 @@ fn Version.is_visible_at_any(self, revisions: [Int]) -> Bool {
   @is_visible_at(first)
 }
 
-pub fn Index.each_version(self, visit: fn(Version)) {
-  for entry in @versions.iter() { visit(entry.value) }
-}
+pub spec fn Index.version_list(self) -> [Version] { @versions.entries().map(entry => entry.value) }
+
+// Returns every version that's stored, by its key.
+pub fn Index.iter(self) -> sorted.Iter<Key, Version> { @versions.iter() }

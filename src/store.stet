@@ -1,4 +1,6 @@
 // The store's state in memory: its clock, its index and its snapshots. This uses no files.
+part proofs/store
+
 import bytes { Bytes }
 import sorted { SortedMap }
 import ./contents { Contents, Log, encoded, replayed }
@@ -15,7 +17,7 @@ pub type Store {
   pub readonly snapshots: SortedMap<Int, Snapshot> = SortedMap.new(),  // These are by revision.
   pub readonly edits: ProofOnly<List<Edit>> = proof_only([]),
 }
-  claim @now <= last_moment and @snapshots.is_valid()
+  claim Moment.epoch() <= @now <= last_moment and @snapshots.is_valid()
   claim every entry in @snapshots.entries() {
     entry.key == entry.value.revision
       and entry.key <= @index.revision
@@ -221,25 +223,55 @@ pub fn Store.clean_up(edit self) {
   @index.keep_only(@snapshots.keys())
 }
 
-// Passes on changes that turn a new store into this one.
-pub fn Store.history(self, emit: fn(Change)) {
-  // The sort is stable, so a revision has its deletes, then its puts, and then its snapshot.
-  var steps = List<(Revision, Change)>()
-  @index.each_version(version => {
-    if version.ended is some(end) { steps.push((end, :delete(version.listing.id))) }
-  })
+// Returns a log of changes that turn a new store into this one.
+pub fn Store.history(self) -> List<u8> {
+  claim @is_saved_as(result)
 
-  @index.each_version(version => steps.push((version.born, :put(version.listing))))
-  for (_, snapshot) in @snapshots.pairs() { steps.push((snapshot.revision, :keep(snapshot))) }
-  steps.sort_by_int(step => step.0)
+  steps = @steps()
+  var saved = bytes.encode(Change.set_clock(@now)), reached: Revision = 1
+  spec var log = [Change.set_clock(@now)][..]
+  proof starts_with_the_clock(self)
+  for at, (revision, change) in steps {
+    invariant saved == encoded(log) and @has_written(log, steps[..at], reached)
+    invariant if at > 0 { reached == steps[at - 1].0 } else { reached == 1 }
 
-  emit(:set_clock(@now))
-  var reached = 1
-  for (revision, change) in steps {
-    if revision > reached { emit(:skip_to(revision)) }
+    if revision > reached {
+      proof skips_ahead(self, log, steps[..at], reached, revision)
+      bytes.encode_to(Change.skip_to(revision), edit saved)
+      spec log = log + [Change.skip_to(revision)]
+    }
+
     reached = revision
-    emit(change)
+    proof takes_a_step(self, log, steps, at)
+    bytes.encode_to(change, edit saved)
+    spec log = log + [change]
   }
 
-  emit(:skip_to(@index.revision))
+  proof ends_with_the_store(self, log, steps, reached)
+  bytes.encode_to(Change.skip_to(@index.revision), edit saved)
+  proof saves(self, log + [Change.skip_to(@index.revision)])
+  saved
+}
+
+// A change, and the revision in which it's made.
+type Step = (Revision, Change)
+
+// The sort is stable, so a revision has its deletes, then its puts, and then its snapshot.
+fn Store.steps(self) -> List<Step> {
+  claim @is_plan(result)
+
+  var steps = List<Step>()
+  for entry in @index.iter() {
+    if entry.value.ended is some(end) { steps.push((end, :delete(entry.value.listing.id))) }
+  }
+
+  spec versions = @index.version_list()
+  prove steps == deletes_of(versions)
+  for entry in @index.iter() { steps.push((entry.value.born, :put(entry.value.listing))) }
+  prove steps == deletes_of(versions) + puts_of(versions)
+  for entry in @snapshots.iter() { steps.push((entry.value.revision, :keep(entry.value))) }
+  prove steps == deletes_of(versions) + puts_of(versions) + keeps_of(@snapshots)
+  proof lists_the_steps(self, steps)
+  steps.sort_by_int(step => step.0)
+  steps
 }

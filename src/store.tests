@@ -1,3 +1,4 @@
+import ./database
 import ./samples { concert }
 
 // Lets a visitor in, and returns their snapshot's number.
@@ -104,36 +105,41 @@ test "a snapshot's number isn't used again" {
 
 type Few = Int where 1 <= it <= 3
 
-type Step =
+type Action =
   | put(id: Few, day: Few)
+  | put_any(Listing)
+  | put_many(day: Few)  // These are enough to fill several of the index's blocks.
   | delete(Few)
   | visit(max_age: Few, lifetime: Few)
   | wait
   | cleanup
 
-fn Store.contents(self) -> (Moment, Int, List<Snapshot>, List<Version>) {
-  var versions = List<Version>()
-  @index.each_version(version => versions.push(version))
-  (@now, @index.revision, @snapshots.values(), versions)
+fn Store.act(edit self, action: Action) {
+  match action {
+    :put(id, day) => @apply(:put(concert(id, day)))
+    :put_any(listing) => @apply(:put(listing))
+    :put_many(day) => for id in 0..300 by day { @apply(:put(concert(id, day + id % 2))) }
+    :delete(id) => @apply(:delete(id))
+    :visit(max_age, lifetime) => _ = @visit(1s * (max_age - 1), 1s * lifetime)
+    :wait => @wait(1s)
+    :cleanup => @clean_up()
+  }
 }
 
-test "a store's history rebuilds it exactly" (steps: List<Step>) {
-  var store = Store.new()
-  for step in steps {
-    match step {
-      :put(id, day) => store.apply(:put(concert(id, day)))
-      :delete(id) => store.apply(:delete(id))
-      :visit(max_age, lifetime) => _ = store.visit(1s * (max_age - 1), 1s * lifetime)
-      :wait => store.wait(1s)
-      :cleanup => store.clean_up()
+fn Store.contents(self) -> (Moment, Int, List<Snapshot>, List<Version>) {
+  (@now, @index.revision, @snapshots.values(), @index.iter().map((_, version) => version))
+}
+
+test "a store's history rebuilds it exactly, and both go on alike" (stretches: List<List<Action>>) {
+  var store = Store.new(), rebuilt = Store.new()
+  for actions in stretches {
+    for action in actions {
+      store.act(action)
+      rebuilt.act(action)
     }
+
+    expect rebuilt.contents() == store.contents()
+    rebuilt = database.replay(rebuilt.history())
+    expect rebuilt.contents() == store.contents()
   }
-
-  var rebuilt = Store.new()
-  store.history(change => {
-    expect rebuilt.allows(change)
-    rebuilt.apply(change)
-  })
-
-  expect rebuilt.contents() == store.contents()
 }
