@@ -5,6 +5,7 @@ part proofs/database
 import bytes
 import ./contents { Log, encoded, replayed }
 import ./journal { Damaged, Journal }
+import ./listing { Listing }
 import ./store { Change, Store }
 import ./token { Secret }
 
@@ -17,10 +18,28 @@ pub type Database {
   unsaved: List<u8> = [],        // The changes since the last commit.
   has_cleaned_up: Bool = false,  // If so, the next commit rewrites the journal.
 }
+  claim every pub method {
+    if succeeds and (old self).is_savable() { @is_savable() }
+  }
+
+// Whether a commit now would leave a journal that rebuilds this store.
+pub spec fn Database.is_savable(self) -> Bool {
+  @has_cleaned_up or @store.is_saved_as(@saved() + @unsaved)
+}
+
+// The bytes that the journal holds.
+pub spec fn Database.saved(self) -> [u8] { @journal.contents }
 
 pub fn Database.open(folder: Path) -> Database {
-  opened = Journal.open(folder)
-  Database { store: replay(opened.read()), journal: opened }
+  // A restart gives the store that was last committed, or a new one if none has been.
+  claim every earlier: Store {
+    if succeeds and earlier.is_saved_as(result.saved()) {
+      result.store.is_same_as(earlier) and result.is_savable()
+    }
+  }
+
+  (opened, saved) = Journal.open(folder)
+  Database { store: replay(saved), journal: opened }
 }
 
 pub fn replay(saved: [u8]) -> Store {
@@ -74,6 +93,7 @@ pub fn Database.apply(edit self, change: Change) {
 
   bytes.encode_to(change, edit @unsaved)
   @store.apply(change)
+  proof store.log_keeps_up(old @store, @store, change, @saved() + old @unsaved)
 }
 
 pub fn Database.clean_up(edit self) {
@@ -84,6 +104,15 @@ pub fn Database.clean_up(edit self) {
 // Saves all that has happened since the last commit, or none of it. If the journal has doubled
 // since it was last rewritten, this cleans up first, so that a store doesn't grow without limit.
 pub fn Database.commit(edit self) {
+  claim if succeeds and (old self).is_savable() { @store.is_saved_as(@saved()) }
+
+  // The cleanup that runs unasked changes no page, and no current listing.
+  claim @store.preserves(old @store) and @store.now == old @store.now
+  claim every listing: Listing {
+    @store.index.shows(@store.index.revision, listing)
+      == (old @store).index.shows(old @store.index.revision, listing)
+  }
+
   if @unsaved.is_empty() and not @has_cleaned_up { return }
   if @journal.size() + @unsaved.size > max(2 * @journal.first_size(), small_journal_bytes) {
     @clean_up()

@@ -1,5 +1,4 @@
 import system { FakeDisk }
-import ./listing { Listing }
 import ./samples { concert }
 import ./snapshots
 

@@ -28,17 +28,31 @@ Head is Bytes { is_saved = true }
 pub data Damaged { reason: Text }
 
 // While this exists, other runs wait for the folder.
-pub type Journal { folder: Path, head: Head, lock: io.Lock }
+pub type Journal {
+  folder: Path,
+  head: Head,
+  lock: io.Lock,
+  pub readonly contents: ProofOnly<List<u8>>,  // The bytes that count. Only proofs keep these.
+}
+  claim @head.describes(@contents)
+  claim every pub method { @head.secret == old @head.secret }
 
-// Makes an empty journal if the folder has none.
-pub fn Journal.open(folder: Path) -> Journal {
+spec fn Head.describes(self, contents: [u8]) -> Bool {
+  @size == contents.size and @checksum == crc.crc32c_of(0, contents)
+}
+
+// Returns the journal and its bytes. It makes an empty one if the folder has none.
+pub fn Journal.open(folder: Path) -> (Journal, List<u8>) {
+  claim if succeeds { result.0.contents == result.1 }
+
   io.make_folders(folder)
   lock = io.lock("{folder}/")
 
   // A run that was killed may have saved a head that isn't durable yet, and this one relies on it.
   io.sync(folder)
   head = if io.exists("{folder}/head") { read_head(folder) } else { create(folder) }
-  Journal { folder, head, lock }
+  contents = read_log(folder, head)
+  (Journal { folder, head, lock, contents: proof_only(contents) }, contents)
 }
 
 fn log_path(folder: Path, side: Side) -> Path { "{folder}/log.{side.name}" }
@@ -67,38 +81,55 @@ fn read_head(folder: Path) -> Head {
   bytes.try_decode<Head>(saved[4..]) else fail Damaged { reason: "head is in an unknown format" }
 }
 
-// The key that signs this store's tokens.
-pub fn Journal.secret(self) -> read Secret { @head.secret }
+fn read_log(folder: Path, head: Head) -> List<u8> {
+  var contents = io.read(log_path(folder, head.side)) catch io.Error { reason: :missing, .. } { [] }
 
-pub fn Journal.size(self) -> Size { @head.size }
-pub fn Journal.first_size(self) -> Size { @head.first_size }
-
-pub fn Journal.read(self) -> List<u8> {
-  var contents = io.read(log_path(@folder, @head.side)) catch io.Error { reason: :missing, .. } {
-    []
-  }
-
-  name = "log.{@head.side.name}"
-  if contents.size < @head.size { fail Damaged { reason: "{name} is missing or cut short" } }
-  contents.truncate(@head.size)
-  if crc.crc32c(0, contents) != @head.checksum {
+  name = "log.{head.side.name}"
+  if contents.size < head.size { fail Damaged { reason: "{name} is missing or cut short" } }
+  contents.truncate(head.size)
+  if crc.crc32c(0, contents) != head.checksum {
     fail Damaged { reason: "{name} doesn't match its checksum" }
   }
 
   contents
 }
 
+// The key that signs this store's tokens.
+pub fn Journal.secret(self) -> read Secret { @head.secret }
+
+pub fn Journal.size(self) -> Size { @head.size }
+pub fn Journal.first_size(self) -> Size { @head.first_size }
+
 // After this or `replace` fails, the write may or may not count, so the journal must be opened
 // again.
-pub fn Journal.append(edit self, more: [u8]) { @write_after(@head, more) }
+pub fn Journal.append(edit self, more: [u8]) {
+  claim if succeeds { @contents == old @contents + more }
 
-pub fn Journal.replace(edit self, contents: [u8]) {
-  empty = Head { secret: @head.secret, side: @head.side.other(), first_size: contents.size }
-  @write_after(empty, contents)
+  @write_after(@head, @contents, more)
 }
 
-fn Journal.write_after(edit self, take head: Head, more: [u8]) {
-  claim before save_head(_, _) { io.File.sync returned _ }
+pub fn Journal.replace(edit self, contents: [u8]) {
+  claim if succeeds { @contents == contents }
+
+  empty = Head { secret: @head.secret, side: @head.side.other(), first_size: contents.size }
+  @write_after(empty, proof_only([]), contents)
+}
+
+fn Journal.write_after(edit self, take head: Head, take kept: ProofOnly<List<u8>>, more: [u8]) {
+  proved require head.describes(kept)
+  claim if succeeds { @contents == old kept + more }
+
+  // A write never cuts into the bytes that count, and never changes the secret.
+  proved require head == @head or (head.side != @head.side and head.secret == @head.secret)
+  claim before io.File.resize(_, size) { size == (old kept).size }
+
+  // The new bytes are written once, and then synced, before the head counts them.
+  claim before io.File.add(_, added) {
+    added == more and io.File.resize returned _ and not io.File.add called
+  }
+
+  claim before io.File.sync(_) { io.File.add returned _ }
+  claim before save_head(_, saved) { io.File.sync returned _ and saved.describes(old kept + more) }
   claim before io.remove(_, _) { save_head returned _ }
   claim if succeeds { save_head returned _ }
 
@@ -111,6 +142,7 @@ fn Journal.write_after(edit self, take head: Head, more: [u8]) {
   head.checksum = crc.crc32c(head.checksum, more)
   save_head(@folder, head)
   @head = head
+  @contents = proof_only(kept + more)
 
   // This is the log that was just replaced, or one that a crash left behind.
   unused = log_path(@folder, @head.side.other())

@@ -3,19 +3,19 @@ import system { FakeDisk }
 with Fs, Disk, FileInfo, FileControl = FakeDisk.new()
 
 fn append(text: Str) {
-  var journal = Journal.open("db")
+  var journal = Journal.open("db").0
   journal.append(text)
 }
 
 fn replace_with(text: Str) {
-  var journal = Journal.open("db")
+  var journal = Journal.open("db").0
   journal.replace(text)
 }
 
-fn contents() -> Text { Journal.open("db").read().utf8_lossy() }
+fn contents() -> Text { Journal.open("db").1.utf8_lossy() }
 
 test "what's written is read back, with the same secret" {
-  secret = copy Journal.open("db").secret()
+  secret = copy Journal.open("db").0.secret()
   expect contents() == ""
   append("one ")
   append("two")
@@ -23,7 +23,7 @@ test "what's written is read back, with the same secret" {
 
   replace_with("three ")
   append("four")
-  expect contents() == "three four" and Journal.open("db").secret() == secret
+  expect contents() == "three four" and Journal.open("db").0.secret() == secret
   expect io.list_names("db") == ["head", "log.b"]
 }
 

@@ -111,11 +111,16 @@ pub spec fn Store.has(self, held: Contents) -> Bool {
     and (every version: Version { @index.holds_past(version) == held.past.has(version) })
 }
 
+// Whether this is what a change makes of an earlier store, by the plain rules in contents.stet.
+pub spec fn Store.follows(self, earlier: Store, change: Change) -> Bool {
+  every held: Contents {
+    if earlier.has(held) { held.allows(change) and @has(held.after(change)) }
+  }
+}
+
 pub fn Store.apply(edit self, change: Change) {
   proved require @allows(change)
-  claim every held: Contents {
-    if (old self).has(held) { @has(held.after(change)) }
-  }
+  claim @follows(old self, change)
 
   claim @preserves(old self)
   claim @now == if change is :set_clock(time) { time } else { old @now }

@@ -166,3 +166,17 @@ proof fn saves(state: Store, changes: [Change]) {
   log = Log { changes }
   prove state.is_built_by(log.changes) and encoded(log.changes) == encoded(changes)
 }
+
+// Adding a change to a store's log saves the store that follows.
+pub proof fn log_keeps_up(earlier: Store, later: Store, change: Change, saved: [u8]) {
+  require later.follows(earlier, change)
+  claim if earlier.is_saved_as(saved) { later.is_saved_as(saved + bytes.written(change)) }
+
+  prove every log: Log {
+    if saved == encoded(log.changes) and earlier.is_built_by(log.changes) {
+      later.is_saved_as(saved + bytes.written(change))
+    }
+  } by {
+    saves(later, log.changes + [change])
+  }
+}
