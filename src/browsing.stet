@@ -2,6 +2,7 @@
 part proofs/browsing
 
 import bytes { Bytes }
+import ./database
 import ./index { Cursor, Page, PageSize, Revision }
 import ./listing { Filter, Listing }
 import ./store { Store }

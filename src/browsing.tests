@@ -29,8 +29,8 @@ test "moving listings across the cursor makes no repeat or gap" {
   (start, ticket) = five_tied()
   var state = start
   between: List<List<Event>> = [
-    [:change(:put(concert(1, 20))), :change(:put(concert(4, 1))), :cleanup],
-    [:change(:delete(5)), :change(:put(concert(6, 10))), :cleanup],
+    [:change(:put(concert(1, 20))), :restart, :change(:put(concert(4, 1))), :cleanup],
+    [:change(:delete(5)), :change(:put(concert(6, 10))), :cleanup, :restart],
   ]
   expect read_forward(edit state, ticket, between) == List.filled_by(5, at => concert(at + 1, 10))
 

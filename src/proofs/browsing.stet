@@ -1,19 +1,33 @@
 // The rules about a whole session, proved of visitors who follow their tickets to the end while the
-// store changes. Only tests and proofs call these functions.
+// store changes and restarts. Only tests and proofs call these functions.
 part of browsing
 
 // Something that happens to the store between two of a visitor's pages.
-pub type Event = change(store.Change) | cleanup
+pub type Event = change(store.Change) | cleanup | restart
 
-fn let_happen(edit state: Store, events: [Event]) {
-  claim state.preserves(old state)
+// This keeps a log as a Database does, and a restart has nothing else to go on.
+fn let_happen(edit state: Store, edit saved: List<u8>, events: [Event]) {
+  proved require state.is_saved_as(saved)
+  claim succeeds and state.preserves(old state) and state.is_saved_as(saved)
 
   for event in events {
-    invariant state.preserves(old state)
+    invariant state.preserves(old state) and state.is_saved_as(saved)
 
+    spec (earlier, had_saved) = (state, saved)
     match event {
-      :change(change) => if state.allows(change) { state.apply(change) }
-      :cleanup => state.clean_up()
+      :change(change) => if state.allows(change) {
+        bytes.encode_to(change, edit saved)
+        state.apply(change)
+        proof store.log_keeps_up(earlier, state, change, had_saved)
+      }
+      :cleanup => {
+        state.clean_up()
+        saved = state.history()
+      }
+      :restart => {
+        state = database.replay(saved)
+        proof store.same_store_same_pages(earlier, state)
+      }
     }
   }
 }
@@ -36,9 +50,9 @@ pub fn read_forward(edit state: Store, first: Ticket, between: [List<Event>]) ->
     every wanted: Listing { result.has(wanted) == first.covers(old state, wanted) }
   }
 
-  var seen = List<Listing>(), cursor = first.cursor, gaps = between
+  var seen = List<Listing>(), cursor = first.cursor, gaps = between, saved = state.history()
   loop {
-    invariant state.preserves(old state) and index.is_in_order(seen)
+    invariant state.preserves(old state) and state.is_saved_as(saved) and index.is_in_order(seen)
     invariant cursor is not :before(_)
     invariant every wanted: Listing {
       seen.has(wanted) == (first.covers(old state, wanted) and not cursor.faces(wanted.position()))
@@ -64,7 +78,7 @@ pub fn read_forward(edit state: Store, first: Ticket, between: [List<Event>]) ->
     next = page.next else return seen
     prove next == Ticket { ..first, cursor: next.cursor }  // So the loop follows the real ticket.
     cursor = next.cursor
-    let_happen(edit state, gaps.first() else continue)
+    let_happen(edit state, edit saved, gaps.first() else continue)
     gaps = gaps[1..]
   }
 }
@@ -83,9 +97,9 @@ pub fn read_backward(edit state: Store, first: Ticket, between: [List<Event>]) -
     }
   }
 
-  var seen = List<Listing>(), cursor = first.cursor, gaps = between
+  var seen = List<Listing>(), cursor = first.cursor, gaps = between, saved = state.history()
   loop {
-    invariant state.preserves(old state) and index.is_in_order(seen)
+    invariant state.preserves(old state) and state.is_saved_as(saved) and index.is_in_order(seen)
     invariant cursor is :before(edge) and first.cursor is :before(start) and edge <= start
     invariant every wanted: Listing {
       seen.has(wanted)
@@ -116,7 +130,7 @@ pub fn read_backward(edit state: Store, first: Ticket, between: [List<Event>]) -
     // So the loop follows the real ticket.
     prove previous == Ticket { ..first, cursor: previous.cursor }
     cursor = previous.cursor
-    let_happen(edit state, gaps.first() else continue)
+    let_happen(edit state, edit saved, gaps.first() else continue)
     gaps = gaps[1..]
   }
 }

@@ -180,3 +180,32 @@ pub proof fn log_keeps_up(earlier: Store, later: Store, change: Change, saved: [
     saves(later, log.changes + [change])
   }
 }
+
+// So after a restart, every revision shows what it did.
+pub proof fn same_store_same_pages(earlier: Store, later: Store) {
+  require later.is_same_as(earlier)
+  claim later.preserves(earlier)
+  claim every revision: Revision, listing: Listing {
+    later.index.shows(revision, listing) == earlier.index.shows(revision, listing)
+  }
+}
+
+// And a new visitor is put on the snapshot that they would have been.
+pub proof fn same_store_same_snapshot(earlier: Store, later: Store, terms: Terms) {
+  require later.is_same_as(earlier)
+  claim later.snapshot_for(terms) == earlier.snapshot_for(terms)
+
+  prove every entry in later.snapshots.entries() { earlier.snapshots.get(entry.key) == entry.value }
+  prove every entry in earlier.snapshots.entries() { later.snapshots.get(entry.key) == entry.value }
+
+  if later.snapshots.last() is some(newest) {
+    prove earlier.snapshots.get(newest.key) == newest.value
+  }
+
+  if earlier.snapshots.last() is some(newest) {
+    prove later.snapshots.get(newest.key) == newest.value
+  }
+
+  prove later.snapshots.last()?.key == earlier.snapshots.last()?.key
+  prove later.snapshots.last()?.value == earlier.snapshots.last()?.value
+}
