@@ -30,6 +30,11 @@ pub spec fn Database.is_savable(self) -> Bool {
 // The bytes that the journal holds.
 pub spec fn Database.saved(self) -> [u8] { @journal.contents }
 
+// Whether this is one of the current listings.
+pub spec fn Database.lists(self, listing: Listing) -> Bool {
+  @store.index.shows(@store.index.revision, listing)
+}
+
 pub fn Database.open(folder: Path) -> Database {
   // A restart gives the store that was last committed, or a new one if none has been.
   claim every earlier: Store {
@@ -108,10 +113,7 @@ pub fn Database.commit(edit self) {
 
   // The cleanup that runs unasked changes no page, and no current listing.
   claim @store.preserves(old @store) and @store.now == old @store.now
-  claim every listing: Listing {
-    @store.index.shows(@store.index.revision, listing)
-      == (old @store).index.shows(old @store.index.revision, listing)
-  }
+  claim every listing: Listing { @lists(listing) == (old self).lists(listing) }
 
   if @unsaved.is_empty() and not @has_cleaned_up { return }
   if @journal.size() + @unsaved.size > max(2 * @journal.first_size(), small_journal_bytes) {

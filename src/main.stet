@@ -22,6 +22,10 @@ data Options { store: cli.File, script: cli.File? }
 
 Options is cli.Cli { store as "STORE", script as "SCRIPT" }
 
+// The claims on a batch and on a commit cover all that's printed or written, apart from the help.
+claim never uses Stdout except [run_batch, cli.read, cli.report]
+claim never uses files except [files.read, Database.open, Database.commit]
+
 // What ends a run early. Each holds the message for the user.
 type Failure = bad_script(Text) | bad_store(Text) | lost_output(Text)
 
@@ -57,10 +61,17 @@ fn open_store(folder: Path) -> Database {
 
 // Returns false if any command was refused.
 fn run_batch(take batch: Batch, edit db: Database, edit visitors: Visitors) -> Bool {
+  // Every command is run, and then saved, before any answer is printed.
   claim before io.write_stdout(_) { Database.commit returned _ }
+  claim before runner.run(_, _, _) { not Database.commit called }
+  claim never uses Stdout except [io.write_stdout]
+  claim if succeeds and (old db).is_savable() { db.store.is_saved_as(db.saved()) }
+  claim db.store.preserves(old db.store)
 
   var answers = "", is_all_done = true
   for (line_number, command) in take batch.commands {
+    invariant if (old db).is_savable() { db.is_savable() }
+
     answer = runner.run(command, edit db, edit visitors) catch refused {
       is_all_done = false
       "line {line_number} refused: {refused.reason}\n"

@@ -22,6 +22,30 @@ pub fn run(command: Command, edit db: Database, edit visitors: Visitors) -> Text
   claim db.store.preserves(old db.store)
   claim if fails { identical(db, old db) and identical(visitors, old visitors) }
 
+  // Whatever it does can be saved.
+  claim if (old db).is_savable() { db.is_savable() }
+
+  // An editor's command does just what it says to the current listings, and no other changes them.
+  claim if command is :put(_) { succeeds }
+  claim if command is :move(id, _) | :delete(id) | :get(id) {
+    succeeds == any found: Listing { found.id == id and (old db).lists(found) }
+  }
+
+  claim if succeeds {
+    every found: Listing {
+      db.lists(found) == match command {
+        :put(new) => if found.id == new.id { found == new } else { (old db).lists(found) }
+        :move(id, date) => if found.id == id {
+          any was: Listing { (old db).lists(was) and found == Listing { ..was, date } }
+        } else {
+          (old db).lists(found)
+        }
+        :delete(id) => found.id != id and (old db).lists(found)
+        else => (old db).lists(found)
+      }
+    }
+  }
+
   match command {
     :put(listing) => db.apply(:put(listing))
     :move(id, date) => db.apply(:put(Listing { ..find(db, id), date }))
