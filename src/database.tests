@@ -1,3 +1,4 @@
+import io
 import system { FakeDisk }
 import ./samples { concert }
 import ./snapshots
@@ -74,6 +75,17 @@ test "cleanup runs unasked once the log is past 64 KiB, and past twice its last 
   expect cleans_up_after(1_000)
   expect not cleans_up_after(65_000)
   expect cleans_up_after(2_000)
+}
+
+test "after a cleanup has been saved, a commit only adds to the log" {
+  var database = Database.open("db")
+  database.clean_up()
+  database.commit()
+  rewritten = io.read("db/log.b")
+
+  database.apply(:put(concert(1, 10)))
+  database.commit()
+  expect io.read("db/log.b") == rewritten + bytes.encode(Change.put(concert(1, 10)))
 }
 
 test "a log that makes no sense is reported" {

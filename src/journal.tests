@@ -35,6 +35,19 @@ test "what a crash left past the end is ignored, and then written over" {
   expect io.read_text("db/log.a") == "one two"
 }
 
+test "a write that was killed before it was durable can't be read and then lost" {
+  append("one ")
+  earlier = io.read("db/head")
+  append("two")
+  io.rename("db/head", "db/later")
+  io.save("db/head", earlier)
+  io.rename("db/later", "db/head", durable: false)  // This is where the run was killed.
+
+  expect contents() == "one two"
+  Disk.restart(each(0..9))
+  expect contents() == "one two"
+}
+
 test "a changed byte or a lost end is reported, in either file" {
   append("one two")
   name = each("db/head", "db/log.a")
@@ -42,7 +55,11 @@ test "a changed byte or a lost end is reported, in either file" {
   at = each(0..saved.size)
   if each(true, false) { saved[at] ^= 1 } else { saved.truncate(at) }
   Fs.files[name] = saved
+
+  damaged = copy Fs.files
   expect contents() fails Damaged { .. }
+  expect append("three") fails Damaged { .. }
+  expect Fs.files == damaged
 }
 
 test "a missing file is reported, and isn't taken for an empty store" {

@@ -122,6 +122,36 @@ test "a refused command changes nothing, and the script goes on" with scenarios 
   })
 }
 
+test "the clock can stand still, and reach the end of the year 9999" with scenarios {
+  with_store(() => {
+    result = run("""
+      wait 0s
+      clock 9999-12-31T23:59:58Z
+      browse ann size=1 ttl=1s
+      restart
+      next ann
+      wait 1s
+      wait 1s
+      cleanup
+      restart
+      next ann
+      """)
+    expect without_tokens(result.stdout) == """
+      ann: snapshot 1, expires in 1s
+        1 2027-03-01 Oslo Aurora
+        next
+      ann: snapshot 1, expires in 1s
+        2 2027-03-01 Bergen 'The Owls'
+        prev
+        next
+      line 7 refused: the clock can't pass the year 9999
+      removed 0 versions and 1 snapshot
+      line 10 refused: the token has expired
+
+      """
+  })
+}
+
 test "a mistake in a script undoes its batch, but not an earlier one" with scenarios {
   with_store(() => {
     expect run("delete 1\ncommit\ndelete 2\nmove 3") == CommandResult {
@@ -247,6 +277,25 @@ test "two runs at once act as if one ran after the other" with scenarios {
       reads: [open_two_snapshots()],
       first_input: first.script,
       second_input: second.script,
+    )
+  })
+}
+
+test "a run keeps the store through a commit, and reads it again after a restart" with scenarios {
+  with_store(() => {
+    front_end = start_command("db")
+    front_end.type_text("delete 1\ncommit\n")
+    expect becomes_true(1m, () => front_end.stdout() == "committed\n")
+
+    editor = start_command("db", piped_input: "move 2 2027-04-01\nget 2".bytes)
+    expect scenarios.consistently(1m, () => editor.stdout() == "")
+
+    front_end.type_text("restart\n")
+    expect editor.wait_for_exit(1m) == 0
+    front_end.type_text("get 2\ncommit\n")
+    expect becomes_true(
+      1m,
+      () => front_end.stdout() == "committed\n2 2027-04-01 Bergen 'The Owls'\ncommitted\n",
     )
   })
 }

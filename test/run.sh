@@ -25,6 +25,10 @@ cleanup"
 run 0 "resume ann $token"
 expect_text out '2 2027-03-01 Bergen Sigrid'
 
+# Whoever can read the key can make tokens.
+ls -l db/head > out
+expect_text out '-rw-------'
+
 # One run can feed another on the same store.
 (sleep 0.2; echo 'browse bo size=1' | "$PROGRAM" db) |
   awk '$1 == "next" { print "resume bo", $2 }' | timeout 20 "$PROGRAM" db > out
