@@ -103,6 +103,7 @@ pub spec fn Store.is_built_by(self, changes: [Change]) -> Bool {
   replayed(changes) is some(held) and @has(held)
 }
 
+// Whether it holds just these contents.
 pub spec fn Store.has(self, held: Contents) -> Bool {
   @now == held.now
     and @index.revision == held.revision
@@ -238,10 +239,8 @@ pub fn Store.history(self) -> List<u8> {
   proof starts_with_the_clock(self)
   for at, (revision, change) in steps {
     invariant saved == encoded(log) and @has_written(log, steps[..at], reached)
-    invariant if at > 0 { reached == steps[at - 1].0 } else { reached == 1 }
 
     if revision > reached {
-      proof skips_ahead(self, log, steps[..at], reached, revision)
       bytes.encode_to(Change.skip_to(revision), edit saved)
       spec log = log + [Change.skip_to(revision)]
     }
@@ -254,7 +253,6 @@ pub fn Store.history(self) -> List<u8> {
 
   proof ends_with_the_store(self, log, steps, reached)
   bytes.encode_to(Change.skip_to(@index.revision), edit saved)
-  proof saves(self, log + [Change.skip_to(@index.revision)])
   saved
 }
 
@@ -275,7 +273,6 @@ fn Store.steps(self) -> List<Step> {
   for entry in @index.iter() { steps.push((entry.value.born, :put(entry.value.listing))) }
   prove steps == deletes_of(versions) + puts_of(versions)
   for entry in @snapshots.iter() { steps.push((entry.value.revision, :keep(entry.value))) }
-  prove steps == deletes_of(versions) + puts_of(versions) + keeps_of(@snapshots)
   proof lists_the_steps(self, steps)
   steps.sort_by_int(step => step.0)
   steps

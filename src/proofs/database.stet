@@ -5,6 +5,7 @@ spec fn is_log(saved: [u8], log: Log) -> Bool {
   saved == encoded(log.changes) and replayed(log.changes) is not none
 }
 
+// Whether the change after the first `count` is written at `at`, and is allowed there.
 spec fn is_next(saved: [u8], at: Int, changes: [Change], count: Int) -> Bool {
   change = changes.get(count) else return false
   end = at + bytes.written(change).size
@@ -23,14 +24,7 @@ proof fn has_next(saved: [u8], log: Log, count: Int) {
     is_next(saved, encoded(log.changes[..count]).size, log.changes, count)
   }
 
-  if count < log.changes.size {
-    prove log.changes == log.changes[..count] + [log.changes[count]] + log.changes[count + 1..]
-    prove saved
-      == encoded(log.changes[..count])
-        + bytes.written(log.changes[count])
-        + encoded(log.changes[count + 1..])
-    prefix_replays(log.changes, count + 1)
-  }
+  if count < log.changes.size { prefix_replays(log.changes, count + 1) }
 }
 
 proof fn prefix_replays(changes: [Change], count: Int) {

@@ -1,4 +1,5 @@
-// Why a store's history rebuilds it.
+// Why a store's history rebuilds it. After any number of its steps, a log leaves just the versions
+// and snapshots that those steps are about, so after all of them it leaves the whole store.
 part of store
 
 // Whether a history of this store has to take this step.
@@ -94,6 +95,7 @@ spec fn Store.is_partly(self, held: Contents, done: [Step]) -> Bool {
     })
 }
 
+// Whether a log has taken these steps, and has reached this revision.
 spec fn Store.has_written(self, log: [Change], done: [Step], reached: Int) -> Bool {
   opaque
   replayed(log) is some(held) and held.revision == reached and @is_partly(held, done)
@@ -103,11 +105,6 @@ proof fn starts_with_the_clock(state: Store) {
   claim state.has_written([Change.set_clock(state.now)], [], 1)
 }
 
-proof fn skips_ahead(state: Store, log: [Change], done: [Step], reached: Int, revision: Revision) {
-  require state.has_written(log, done, reached), reached <= revision
-  claim state.has_written(log + [Change.skip_to(revision)], done, revision)
-}
-
 proof fn takes_a_step(state: Store, log: [Change], steps: [Step], at: Int) {
   require state.is_plan(steps), 0 <= at < steps.size
   require state.has_written(log, steps[..at], steps[at].0)
@@ -115,10 +112,10 @@ proof fn takes_a_step(state: Store, log: [Change], steps: [Step], at: Int) {
 
   held = replayed(log) else return
   done = steps[..at]
-  (revision, change) = steps[at]
+
+  // The plan's order is all that the three cases need to know of it.
   prove state.is_next(steps[at], done)
-  prove steps[..at + 1] == done + [steps[at]]
-  match change {
+  match steps[at].1 {
     :delete(id) => deletes(state, held, done, id)
     :put(listing) => puts(state, held, done, listing)
     :keep(snapshot) => keeps(state, held, done, snapshot)
@@ -162,9 +159,6 @@ proof fn ends_with_the_store(state: Store, log: [Change], steps: [Step], reached
 proof fn saves(state: Store, changes: [Change]) {
   require state.is_built_by(changes)
   claim state.is_saved_as(encoded(changes))
-
-  log = Log { changes }
-  prove state.is_built_by(log.changes) and encoded(log.changes) == encoded(changes)
 }
 
 // Adding a change to a store's log saves the store that follows.
@@ -181,7 +175,7 @@ pub proof fn log_keeps_up(earlier: Store, later: Store, change: Change, saved: [
   }
 }
 
-// So after a restart, every revision shows what it did.
+// After a restart, every revision shows what it did.
 pub proof fn same_store_same_pages(earlier: Store, later: Store) {
   require later.is_same_as(earlier)
   claim later.preserves(earlier)
@@ -190,7 +184,7 @@ pub proof fn same_store_same_pages(earlier: Store, later: Store) {
   }
 }
 
-// And a new visitor is put on the snapshot that they would have been.
+// After a restart, a new visitor is put on the snapshot that they would have been.
 pub proof fn same_store_same_snapshot(earlier: Store, later: Store, terms: Terms) {
   require later.is_same_as(earlier)
   claim later.snapshot_for(terms) == earlier.snapshot_for(terms)
@@ -206,6 +200,5 @@ pub proof fn same_store_same_snapshot(earlier: Store, later: Store, terms: Terms
     prove later.snapshots.get(newest.key) == newest.value
   }
 
-  prove later.snapshots.last()?.key == earlier.snapshots.last()?.key
   prove later.snapshots.last()?.value == earlier.snapshots.last()?.value
 }
