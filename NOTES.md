@@ -18,6 +18,7 @@ SPEC.md is a brief, so these were decided without the owner.
 4. Cleanup keeps the current versions and those that unexpired snapshots see, and nothing else.
 5. An edit or a token that I've been shown survives a restart, a kill or a power cut.
 6. A token that's expired, altered or from another store is refused. It never gives me a wrong page.
+7. A new build opens my store, and follows the tokens that an earlier build gave me.
 
 ## Other rules
 - A token stops working at the instant that it expires, even if a later visitor keeps its snapshot open.

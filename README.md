@@ -75,28 +75,48 @@ load from a script. A run on them starts in 0.3 to 2 s, and peaks at 300 to 700 
 search, and a step for each version that it passes over, so a rare city or artist is slow to find.
 
 ## What's proved
-These are proved of the store in memory:
+**Browsing**
 - A visitor who pages to the end gets each matching listing in their snapshot exactly once, in order,
   even when dates tie, and nothing else. Paging backward gets the earlier ones in the same way. That
-  holds whatever edits, visitors and cleanups come between the pages, and only expiry can get a page
-  refused (src/proofs/browsing.stet).
+  holds whatever edits, visitors, cleanups and restarts come between the pages, and only expiry can
+  get a page refused (src/proofs/browsing.stet).
+- A session has the filter, page size and life that its visitor asked for, on every page. A filter
+  leaves out just the listings with another city or artist, or outside its dates.
 - Every page but the farthest is full, a visitor who has turned a page can turn back, and an expired
   token gets no page.
 - A new visitor gets the current listings, or an unexpired snapshot that was current more recently
-  than their `fresh`. So they never miss an edit that old. No snapshot is opened while the newest
-  would do.
-- Cleanup keeps exactly the current versions and those that unexpired snapshots see.
-- An edit changes only its own listing, and nothing that an unexpired snapshot shows.
+  than their `fresh`. No snapshot is opened while the newest would do. They never miss an edit of
+  this run that's as old as their `fresh`, and a restart doesn't change which snapshot they get.
+- A token reads back as it was written, and is only accepted if all of it is signed.
 
-It's also proved that a batch's answers are only printed after its commit has succeeded, and that a
-write syncs the log before it saves the head.
+These stop at pages as values, and a restart in them replays a log that's held in memory. Printing a
+page, and finding a command's token and the store's key, are only tested.
+
+**Editing and cleanup**
+- `put`, `move` and `delete` change just their own listing, and no other command changes any. No
+  command changes what an unexpired snapshot shows, and a refused one changes nothing.
+- Cleanup keeps exactly the current versions and those that unexpired snapshots see. When it runs,
+  and the counts that it prints, are only tested.
+
+**Saving**
+- After a commit, the log's bytes rebuild the store, whether they were added to or rewritten. Replaying
+  them always succeeds, and gives the same clock, versions and snapshots (src/contents.stet says what
+  a log means).
+- A batch's commands are all run, and then committed, before any answer is printed. Only opening a
+  store and committing write files.
+- A write adds its bytes, syncs them, and then saves a head with the log's new size and checksum.
+
+These stop at the calls to the disk. They take it that a run reads the bytes that the last commit
+wrote, and that the log was written by this build's rules.
 
 ## What's only tested
-- That a restart rebuilds the same store, so that the rules above carry over from run to run.
-- That a batch survives whole or not at all through kills, power cuts and disk failures, and that
-  runs take turns. These are simulated.
-- That a token's text reads back, and that an altered or foreign one is refused.
-- Which listings a filter matches, parsing, and printing. The whole program is compared with a plain
-  model on generated scripts, and test/large.py pages through a million listings.
+- That the files hold what was committed: a batch survives whole or not at all through kills, power
+  cuts and disk failures, also in a cleanup that runs unasked, and runs take turns. These are simulated.
+- That an earlier build's files and tokens still work (src/earlier_build.tests).
+- That an altered or foreign token is refused, which rests on HMAC-SHA-256, and that only a store's
+  owner can read its key.
+- Parsing and printing. The whole program is compared with a plain model on generated scripts that
+  span several runs, and test/large.py pages through a million listings.
 
-Each token's signature and the files' checksums are checked at run time.
+## What's checked at run time
+Each token's signature, the files' checksums, and that each change in a log is one that the store allows.
