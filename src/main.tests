@@ -3,6 +3,7 @@ import tasks
 import server/scenarios {
   CommandResult, becomes_true, check_all_or_nothing, check_concurrent, run_command, start_command,
 }
+import ./backup { Backup }
 import ./printed { token_in, without_tokens }
 
 const three_concerts = """
@@ -92,6 +93,19 @@ test "another store's token is refused, even if that store has the same listings
       token_in(run_command("other", input: "{three_concerts}\nbrowse ann size=1").stdout, "next")
     expect run("browse ann size=1").exit_code == 0
     expect run("resume ann {theirs}").stdout
+      == "line 1 refused: the token isn't one that this store gave out\n"
+  })
+}
+
+test "a restored backup refuses a token for a snapshot that it never had" with scenarios {
+  with_store(() => {
+    backup = Backup.new()
+    next = token_in(run("browse ann size=2").stdout, "next")
+    backup.restore()
+
+    // Bo's snapshot gets the same number as Ann's did, but has concert 1 on its second page.
+    expect run("move 1 2027-04-01\nbrowse bo").stdout.starts_with("bo: snapshot 1,")
+    expect run("resume ann {next}").stdout
       == "line 1 refused: the token isn't one that this store gave out\n"
   })
 }
