@@ -3,6 +3,7 @@
 // code. A script can span several runs, and follow the tokens that earlier ones printed.
 import random
 import server/scenarios { run_command }
+import ./backup { Backup }
 import ./main
 import ./printed { tokens_in, without_tokens }
 
@@ -30,22 +31,32 @@ type Step =
   | flood  // This commits so much that the store cleans up unasked.
   | restart
   | end_run(is_power_cut: Bool)
+  | back_up
+  | restore  // This puts the latest backup in place of the store. Visitors keep their tokens.
 
 // Each edit gives its row a new serial number, which stands for the version.
 data Row { id: Int, day: Int, city: City, artist: Artist, serial: Int }
-data Snapshot { number: Int, rows: List<Row>, current_at: Int, expires: Int }
-data Session { number: Int, rows: List<Row>, size: Int, offset: Int, expires: Int }
 
-type Model {
+// A snapshot has one too, since its number can come up again after a restore.
+data Snapshot { number: Int, serial: Int, rows: List<Row>, current_at: Int, expires: Int }
+data Session { snapshot_serial: Int, rows: List<Row>, size: Int, offset: Int, expires: Int }
+
+// What the store's files hold, and so what a restore takes back.
+data Saved {
   now: Int = 0,
   rows: List<Row> = [],
-  serial: Int = 0,
   snapshots: List<Snapshot> = [],
   stored: Set<Int> = Set(),  // The versions that a snapshot has held, until a cleanup drops them.
   opened: Int = 0,
-  is_edited: Bool = true,       // Since the newest snapshot was opened.
+  is_edited: Bool = true,  // Since the newest snapshot was opened.
+}
+
+type Model {
+  db: Saved = Saved {},
+  serial: Int = 0,
   offered: List<Session> = [],  // The page that each token leads to, in the order of printing.
   tokens: List<Text> = [],      // Their text, which is only known once their run has ended.
+  backup: (Backup, Saved)? = none,
 
   // The rest is about this run.
   sessions: Map<Visitor, Session> = Map(),
@@ -60,10 +71,10 @@ fn Row.line(self) -> Text { "{@id} {date(@day)} {@city.name} {@artist.name}" }
 fn Model.refuse(edit self, reason: Str) { @output.add("line {@script.size} refused: {reason}\n") }
 
 fn Model.replace_row(edit self, id: Int, row: Row?) {
-  @rows.retain(other => other.id != id)
+  @db.rows.retain(other => other.id != id)
   @serial += 1
-  if row is some(new) { @rows.push(Row { ..new, serial: @serial }) }
-  @is_edited = true
+  if row is some(new) { @db.rows.push(Row { ..new, serial: @serial }) }
+  @db.is_edited = true
 }
 
 fn Model.browse(edit self, visitor: Visitor, search: Search) {
@@ -75,23 +86,31 @@ fn Model.browse(edit self, visitor: Visitor, search: Search) {
   if search.to is some(day) { line.add(" to={date(day)}") }
   @script.push(line)
 
-  can_join = @snapshots.last() is some(last)
-    and (if last.number == @opened and not @is_edited {
+  can_join = @db.snapshots.last() is some(last)
+    and (if last.number == @db.opened and not @db.is_edited {
       true
     } else {
-      @now < last.expires and @now - last.current_at < search.fresh
+      @db.now < last.expires and @db.now - last.current_at < search.fresh
     })
 
   if not can_join {
-    @opened += 1
-    @snapshots.push(Snapshot { number: @opened, rows: @rows, current_at: @now, expires: 0 })
-    @stored.extend(@rows.map(row => row.serial))
-    @is_edited = false
+    @db.opened += 1
+    @serial += 1
+    @db.snapshots.push(Snapshot {
+      number: @db.opened,
+      serial: @serial,
+      rows: @db.rows,
+      current_at: @db.now,
+      expires: 0,
+    })
+
+    @db.stored.extend(@db.rows.map(row => row.serial))
+    @db.is_edited = false
   }
 
-  edit joined = @snapshots[@snapshots.size - 1]
-  if joined.number == @opened and not @is_edited { joined.current_at = @now }
-  joined.expires = max(joined.expires, @now + ttl)
+  edit joined = @db.snapshots[@db.snapshots.size - 1]
+  if joined.number == @db.opened and not @db.is_edited { joined.current_at = @db.now }
+  joined.expires = max(joined.expires, @db.now + ttl)
   rows = joined.rows
     .filter(
       row => (search.city else row.city) == row.city
@@ -100,17 +119,20 @@ fn Model.browse(edit self, visitor: Visitor, search: Search) {
     )
     .sorted_by(row => (row.day, row.id))
   @show(visitor, Session {
-    number: joined.number,
+    snapshot_serial: joined.serial,
     rows,
     size: search.size + 1,
     offset: 0,
-    expires: @now + ttl,
+    expires: @db.now + ttl,
   })
 }
 
 fn Model.show(edit self, visitor: Visitor, take session: Session) {
-  if @now >= session.expires { return @refuse("the token has expired") }
-  @output.add("{visitor.name}: snapshot {session.number}, expires in {session.expires - @now}s\n")
+  if @db.now >= session.expires { return @refuse("the token has expired") }
+  number = @db.snapshots.first_where(
+    kept => kept.serial == session.snapshot_serial and session.expires <= kept.expires
+  )?.number else return @refuse("the token isn't one that this store gave out")
+  @output.add("{visitor.name}: snapshot {number}, expires in {session.expires - @db.now}s\n")
   for row in session.rows[session.offset..].first_items(session.size) {
     @output.add("  {row.line()}\n")
   }
@@ -134,27 +156,35 @@ fn Model.turn(edit self, visitor: Visitor, pages: Int, direction: Str) {
   @show(visitor, session)
 }
 
-fn Model.version_count(self) -> Int { @stored.union(Set.of(@rows.map(row => row.serial))).size }
+fn Model.version_count(self) -> Int {
+  @db.stored.union(Set.of(@db.rows.map(row => row.serial))).size
+}
 
 // Returns the report that `cleanup` prints.
 fn Model.clean_up(edit self) -> Text {
-  (had_versions, had_snapshots) = (@version_count(), @snapshots.size)
-  now = @now
-  @snapshots.retain(snapshot => now < snapshot.expires)
-  needed = Set.of((@rows + @snapshots.flat_map(snapshot => snapshot.rows)).map(row => row.serial))
-  @stored = @stored.intersection(needed)
+  (had_versions, had_snapshots) = (@version_count(), @db.snapshots.size)
+  now = @db.now
+  @db.snapshots.retain(snapshot => now < snapshot.expires)
+  needed =
+    Set.of((@db.rows + @db.snapshots.flat_map(snapshot => snapshot.rows)).map(row => row.serial))
+  @db.stored = @db.stored.intersection(needed)
 
   versions = (had_versions - @version_count()).with_noun("version", "versions")
-  snapshots = (had_snapshots - @snapshots.size).with_noun("snapshot", "snapshots")
+  snapshots = (had_snapshots - @db.snapshots.size).with_noun("snapshot", "snapshots")
   "removed {versions} and {snapshots}\n"
 }
 
 fn Model.print_status(edit self) {
-  listings = @rows.size.with_noun("listing", "listings")
+  listings = @db.rows.size.with_noun("listing", "listings")
   versions = @version_count().with_noun("version", "versions")
-  @output.add("{listings} in {versions} at {Moment.from_seconds(@now)}\n")
-  for snapshot in @snapshots {
-    life = if @now < snapshot.expires { "expires in {snapshot.expires - @now}s" } else { "expired" }
+  @output.add("{listings} in {versions} at {Moment.from_seconds(@db.now)}\n")
+  for snapshot in @db.snapshots {
+    life = if @db.now < snapshot.expires {
+      "expires in {snapshot.expires - @db.now}s"
+    } else {
+      "expired"
+    }
+
     @output.add("  snapshot {snapshot.number}, {life}\n")
   }
 }
@@ -178,17 +208,17 @@ fn Model.take_step(edit self, step: Step) {
     }
     :move(id, day) => {
       @script.push("move {id} {date(day)}")
-      row = @rows.first_where(row => row.id == id) else return @refuse("there's no listing {id}")
+      row = @db.rows.first_where(row => row.id == id) else return @refuse("there's no listing {id}")
       @replace_row(id, Row { ..row, day })
     }
     :delete(id) => {
       @script.push("delete {id}")
-      if not @rows.any(row => row.id == id) { return @refuse("there's no listing {id}") }
+      if not @db.rows.any(row => row.id == id) { return @refuse("there's no listing {id}") }
       @replace_row(id, none)
     }
     :get(id) => {
       @script.push("get {id}")
-      row = @rows.first_where(row => row.id == id) else return @refuse("there's no listing {id}")
+      row = @db.rows.first_where(row => row.id == id) else return @refuse("there's no listing {id}")
       @output.add("{row.line()}\n")
     }
     :browse(visitor, search) => @browse(visitor, search)
@@ -207,7 +237,7 @@ fn Model.take_step(edit self, step: Step) {
     }
     :wait => {
       @script.push("wait 1s")
-      @now += 1
+      @db.now += 1
     }
     :cleanup => {
       @script.push("cleanup")
@@ -224,7 +254,7 @@ fn Model.take_step(edit self, step: Step) {
     }
     :flood => {
       @script.extend(["put 9 {date(0)} oslo {"x".repeat(64 * 1024)}", "delete 9"])
-      @is_edited = true
+      @db.is_edited = true
       @take_step(:commit)
       _ = @clean_up()
     }
@@ -232,6 +262,16 @@ fn Model.take_step(edit self, step: Step) {
     :end_run(is_power_cut) => {
       @end_run()
       if is_power_cut { scenarios.main_host().power_loss() }
+    }
+    :back_up => {
+      @end_run()
+      @backup = (Backup.new(), @db)
+    }
+    :restore => {
+      @end_run()
+      (files, saved) = @backup else return
+      files.restore()
+      @db = saved
     }
   }
 }
@@ -265,7 +305,7 @@ test "a long, busy script gives the model's output" with scenarios {
     visitor = Visitor.all[rng.below(2)]
     id = rng.below(5)
     few = rng.below(3)
-    match rng.below(30) {
+    match rng.below(32) {
       0..=1 => Step.put(id, few, City.all[rng.below(2)], Artist.all[rng.below(2)])
       2..=4 => :move(id, few)
       5 => :delete(id)
@@ -287,6 +327,8 @@ test "a long, busy script gives the model's output" with scenarios {
       25 => :get(id)
       26 => :status
       27 => :commit
+      28 => :back_up
+      29 => :restore
       else => :end_run(few == 0)
     }
   })
