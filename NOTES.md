@@ -33,5 +33,7 @@ SPEC.md is a brief, so these were decided without the owner.
 - A search with no matches has one empty page, and no tokens.
 - A damaged store is refused and left as it is. Nothing repairs it.
 - The key that signs tokens is in the file head, which only its owner can read. A copy or a restored
-  backup has the same key, so it counts as the same store. Once it has been edited separately, it may
-  answer the original's tokens from its own snapshots.
+  backup follows the tokens of the snapshots that were open when it was made, if it keeps those
+  snapshots for long enough, and refuses the rest.
+- Once a snapshot has been opened with a stamp, a build from before there were stamps refuses the
+  store as damaged, and leaves it as it is.

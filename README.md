@@ -66,9 +66,9 @@ each request with `commit`. Other runs on that store wait until it ends.
 ## How it works
 The index (src/index.stet) is a sorted map from date, id and revision to a version of a listing. A
 snapshot is a revision's number with an expiry, and the first edit after it starts a new revision
-(src/store.stet). A token is a signed snapshot number, position, filter and expiry. The files are a
-log of changes, which cleanup rewrites, and a small head that says how much of the log counts
-(src/journal.stet).
+(src/store.stet). It also has a random stamp, since a restored backup can use a number again. A token
+is a signed snapshot number, stamp, position, filter and expiry. The files are a log of changes, which
+cleanup rewrites, and a small head that says how much of the log counts (src/journal.stet).
 
 The whole store is in memory during a run. A million listings take 38 MB on disk and about 2 s to
 load from a script. A run on them starts in 0.3 to 2 s, and peaks at 300 to 700 MB. A page costs one
@@ -113,6 +113,8 @@ wrote, and that the log was written by this build's rules.
 - That the files hold what was committed: a batch survives whole or not at all through kills, power
   cuts and disk failures, also in a cleanup that runs unasked, and runs take turns. These are simulated.
 - That an earlier build's files and tokens still work (src/earlier_build.tests).
+- That a restored backup never gives a token another snapshot's page, which rests on stamps not
+  being drawn twice.
 - That an altered or foreign token is refused, which rests on HMAC-SHA-256, and that only a store's
   owner can read its key.
 - Parsing and printing. The whole program is compared with a plain model on generated scripts that

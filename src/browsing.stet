@@ -5,6 +5,7 @@ import bytes { Bytes }
 import ./database
 import ./index { Cursor, Page, PageSize, Revision }
 import ./listing { Filter, Listing }
+import ./snapshots { Stamp }
 import ./store { Store }
 
 // All that's needed to read one page. A token is a ticket, signed and written as text.
@@ -14,6 +15,7 @@ pub data Ticket {
   filter: Filter,
   size: PageSize,
   cursor: Cursor = :start,
+  stamp: Stamp = 0,  // The snapshot's.
 }
 
 pub Ticket is Bytes { is_saved = true }
@@ -28,7 +30,9 @@ pub table Refusal | message: Str {
 
 // Whether the store has promised to keep this ticket's snapshot for the ticket's whole life.
 pub fn is_backed(ticket: Ticket, store: Store) -> Bool {
-  store.snapshots.get(ticket.snapshot) is some(kept) and ticket.expires <= kept.expires
+  store.snapshots.get(ticket.snapshot) is some(kept)
+    and ticket.stamp == kept.stamp
+    and ticket.expires <= kept.expires
 }
 
 pub fn view(store: Store, ticket: Ticket) -> View {
@@ -43,6 +47,9 @@ pub fn view(store: Store, ticket: Ticket) -> View {
       store.index.page(ticket.snapshot, ticket.filter, ticket.cursor, ticket.size)
     )
   }
+
+  // No other snapshot answers for the ticket's, even if it has the same number.
+  claim if succeeds { store.snapshots.get(ticket.snapshot)?.stamp == ticket.stamp }
 
   // A visitor who has turned a page can always turn back.
   claim if succeeds and ticket.cursor is :after(_) and result.listings.first() is some(first) {

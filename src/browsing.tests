@@ -5,11 +5,17 @@ import ./snapshots { Terms }
 fn five_tied() -> (Store, Ticket) {
   var state = Store.new()
   for id in 1..=5 { state.apply(:put(concert(id, 10))) }
-  snapshot = state.snapshot_for(Terms {})
+  snapshot = state.snapshot_for(Terms {}, new_stamp: 7)
   state.apply(:keep(snapshot))
   (
     state,
-    Ticket { snapshot: snapshot.revision, expires: snapshot.expires, filter: Filter {}, size: 2 },
+    Ticket {
+      snapshot: snapshot.revision,
+      stamp: 7,
+      expires: snapshot.expires,
+      filter: Filter {},
+      size: 2,
+    },
   )
 }
 
@@ -50,6 +56,7 @@ test "a ticket works until the moment that it expires" {
 test "a ticket that the store never promised to honor is refused" {
   (state, ticket) = five_tied()
   expect view(state, Ticket { ..ticket, snapshot: 2 }) fails :invalid
+  expect view(state, Ticket { ..ticket, stamp: each(0, 8) }) fails :invalid
   expect view(state, Ticket { ..ticket, expires: ticket.expires + 1s }) fails :invalid
 }
 

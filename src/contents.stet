@@ -39,6 +39,7 @@ pub spec fn Contents.allows(self, change: Change) -> Bool {
     :skip_to(revision) => @revision <= revision
     :keep(snapshot) => if @snapshots.get(snapshot.revision) is some(was) {
       was.expires <= snapshot.expires
+        and snapshot.stamp == was.stamp
         and if snapshot.revision == @revision {
           snapshot.current_at <= @now
         } else {

@@ -12,7 +12,7 @@ fn with_database(work: fn(edit Database)) {
 }
 
 fn visit(edit database: Database) {
-  database.apply(:keep(database.store.snapshot_for(snapshots.Terms {})))
+  database.apply(:keep(database.store.snapshot_for(snapshots.Terms {}, new_stamp: 7)))
 }
 
 fn is_on_disk(text: Str) -> Bool { Fs.files.any((_, contents) => contents.contains(text)) }

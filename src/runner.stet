@@ -1,4 +1,5 @@
 // Carries out a script's commands, and words their answers.
+import clock { random_id }
 import shlex
 import time
 import ./browsing { Ticket }
@@ -86,7 +87,7 @@ fn start_session(edit db: Database, search: Search) -> Ticket {
     browsing.is_backed(result, db.store)
       and result.cursor is :start
       and result.expires == db.store.now + search.terms.lifetime
-      and result.snapshot == (old db).store.snapshot_for(search.terms).revision
+      and result.snapshot == (old db).store.snapshot_for(search.terms, result.stamp).revision
   }
 
   // It's for the visitor's own search, and only a token that would outlast the clock is refused.
@@ -101,9 +102,15 @@ fn start_session(edit db: Database, search: Search) -> Ticket {
     fail Refused { reason: "a token can't outlast the year 9999" }
   }
 
-  snapshot = db.store.snapshot_for(search.terms)
+  snapshot = db.store.snapshot_for(search.terms, random_id(Int.max_value()))
   db.apply(:keep(snapshot))
-  Ticket { snapshot: snapshot.revision, expires, filter: search.filter, size: search.size }
+  Ticket {
+    snapshot: snapshot.revision,
+    stamp: snapshot.stamp,
+    expires,
+    filter: search.filter,
+    size: search.size,
+  }
 }
 
 fn Visitors.token(self, name: Name, direction: Direction) -> Text {

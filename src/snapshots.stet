@@ -1,11 +1,17 @@
 // Snapshots, and the rule for when a visitor may share one.
 import ./index { Revision }
 
+// A random number that's drawn when a snapshot is opened. A copy of a store, or a restored backup,
+// can use a snapshot's number for other listings, but won't draw its stamp. Snapshots and tokens
+// from before there were stamps have 0.
+pub type Stamp = Int
+
 // A promise to keep what one revision shows.
 pub data Snapshot {
   revision: Revision,
   current_at: Moment,  // When a visitor last found that no edit had followed it.
   expires: Moment,     // When the last of its visitors' tokens expires.
+  stamp: Stamp = 0,
 }
 
 pub type MaxAge = Duration where it >= 0s

@@ -6,7 +6,7 @@ import sorted { SortedMap }
 import ./contents { Contents, Log, encoded, replayed }
 import ./index { Index, Revision, Version }
 import ./listing { Id, Listing }
-import ./snapshots { Snapshot, Terms }
+import ./snapshots { Snapshot, Stamp, Terms }
 
 // The end of the year 9999, after which a time can't be written.
 pub const last_moment = Moment.from_seconds(253_402_300_799)
@@ -52,8 +52,8 @@ pub fn Store.new() -> Store {
   Store {}
 }
 
-// Whether a change makes sense now. Time never goes back, a snapshot's life is never cut short, and
-// only the current revision can be called current.
+// Whether a change makes sense now. Time never goes back, a snapshot's life is never cut short, its
+// stamp never changes, and only the current revision can be called current.
 pub fn Store.allows(self, change: Change) -> Bool {
   claim every held: Contents {
     if @has(held) { result == held.allows(change) }
@@ -65,7 +65,10 @@ pub fn Store.allows(self, change: Change) -> Bool {
     :skip_to(revision) => revision >= @index.revision
     :keep(snapshot) => {
       kept = @snapshots.get(snapshot.revision)
-      if kept is some(was) and snapshot.expires < was.expires { return false }
+      if kept is some(was) and (snapshot.expires < was.expires or snapshot.stamp != was.stamp) {
+        return false
+      }
+
       if snapshot.revision == @index.revision { return snapshot.current_at <= @now }
       kept?.current_at == snapshot.current_at
     }
@@ -77,7 +80,9 @@ pub fn Store.allows(self, change: Change) -> Bool {
 pub spec fn Store.preserves(self, earlier: Store) -> Bool {
   earlier.now <= @now and every revision: Revision {
     if earlier.snapshots.get(revision) is some(was) and @now < was.expires {
-      (@snapshots.get(revision) is some(kept) and was.expires <= kept.expires)
+      (@snapshots.get(revision) is some(kept)
+          and was.expires <= kept.expires
+          and kept.stamp == was.stamp)
         and every listing: Listing {
           @index.shows(revision, listing) == earlier.index.shows(revision, listing)
         }
@@ -167,8 +172,9 @@ fn Store.prepare_edit(edit self) {
 
 // Chooses the snapshot for a new visitor, which is then to be kept. That's the newest one if it's
 // fresh enough, and otherwise one of the current revision.
-pub fn Store.snapshot_for(self, terms: Terms) -> Snapshot {
+pub fn Store.snapshot_for(self, terms: Terms, new_stamp: Stamp) -> Snapshot {
   claim @allows(:keep(result)) and result.expires >= @now + terms.lifetime
+  claim @snapshots.has(result.revision) or result.stamp == new_stamp
 
   // A visitor gets the current listings, or an existing snapshot that's young enough.
   claim result.revision == @index.revision
@@ -195,7 +201,7 @@ pub fn Store.snapshot_for(self, terms: Terms) -> Snapshot {
     if newest.can_be_joined(@now, terms.max_age) { return renewed }
   }
 
-  Snapshot { revision: @index.revision, current_at: @now, expires }
+  Snapshot { revision: @index.revision, current_at: @now, expires, stamp: new_stamp }
 }
 
 // Forgets the expired snapshots, and the versions that nobody can see any more.

@@ -3,7 +3,7 @@ import ./samples { concert }
 
 // Lets a visitor in, and returns their snapshot's number.
 fn Store.visit(edit self, max_age: Duration = 30s, lifetime: Duration = 15m) -> Int {
-  snapshot = @snapshot_for(Terms { max_age, lifetime })
+  snapshot = @snapshot_for(Terms { max_age, lifetime }, new_stamp: 100 + @index.revision)
   @apply(:keep(snapshot))
   snapshot.revision
 }

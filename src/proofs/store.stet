@@ -185,9 +185,9 @@ pub proof fn same_store_same_pages(earlier: Store, later: Store) {
 }
 
 // After a restart, a new visitor is put on the snapshot that they would have been.
-pub proof fn same_store_same_snapshot(earlier: Store, later: Store, terms: Terms) {
+pub proof fn same_store_same_snapshot(earlier: Store, later: Store, terms: Terms, stamp: Stamp) {
   require later.is_same_as(earlier)
-  claim later.snapshot_for(terms) == earlier.snapshot_for(terms)
+  claim later.snapshot_for(terms, stamp) == earlier.snapshot_for(terms, stamp)
 
   prove every entry in later.snapshots.entries() { earlier.snapshots.get(entry.key) == entry.value }
   prove every entry in earlier.snapshots.entries() { later.snapshots.get(entry.key) == entry.value }
