@@ -5,13 +5,17 @@ import server/scenarios { CommandResult, run_command }
 import ./main
 import ./printed { without_tokens }
 
-const first = embed "earlier_build/first/"    // This log has only been added to.
-const second = embed "earlier_build/second/"  // A cleanup has rewritten this one.
+const first = embed "earlier_build/first/"      // This log has only been added to.
+const second = embed "earlier_build/second/"    // A cleanup has rewritten this one.
+const stamped = embed "earlier_build/stamped/"  // Those two are from before snapshots had stamps.
 
 // Ann's tokens have every part of a filter, and Bo's has none.
 const ann_next = "479PabQdWQScvdnUhS6hlq850Q35_PoBhGEKuBX6boaMGZVRGY9RSFRoZSBPd2xzR1Ryb21zw7jBp2ZiGZJRAx4BtL9qemQGAg"
 const ann_previous = "mRbHBpILrqoKDJA5hS6hlq850Q35_PoBhGEKuBX6boaMGZVRGY9RSFRoZSBPd2xzR1Ryb21zw7jBe8diGZNRH_________9_HgG0v2p6ZAYC"
 const bo_next = "exV1oQNAsNliqWUyhS6hlq850Q35_PoChGEKuBX6boaM4ODg4MGnZmIZjlEBHgGXv5d5ZAYB"
+
+const stamped_next =
+  "28-WC8Pjx_3WlkTnhsYNLqGWrznRDfn8-h8XJqr7P7B0VQGEYQq4Ffpuhozg4ODgwadmYhmOUQEeALS_anpkBgE"
 
 fn with_earlier_store(is_rewritten: Bool, scene: fn()) {
   scenarios.run(main.main, autostart: false, () => {
@@ -82,5 +86,15 @@ test "an earlier build's tokens work until they expire, whatever this one writes
       """
     expect run("resume bo {bo_next}\nwait 59m\nresume ann {ann_next}").stdout
       == "line 1 refused: the token has expired\nline 3 refused: the token has expired\n"
+  })
+}
+
+test "so does a token with a stamp" with scenarios {
+  change = each("", "delete 2\ncleanup")
+  scenarios.run(main.main, autostart: false, () => {
+    for (name, contents) in stamped { scenarios.write_file("db/{name}", contents) }
+    expect run(change).exit_code == 0
+    expect run("resume ann {stamped_next}").stdout
+      == "ann: snapshot 1, expires in 1h0m0s\n  2 2027-03-05 Oslo Sigrid\n  prev\n"
   })
 }
