@@ -34,6 +34,16 @@ expect_text out '-rw-------'
   awk '$1 == "next" { print "resume bo", $2 }' | timeout 20 "$PROGRAM" db > out
 expect_text out '2 2027-03-01 Bergen Sigrid'
 
+# Whoever reads a run's last answers can edit the store meanwhile, even if they overfill the pipe.
+seq 100000 | sed 's/.*/put & 2027-03-01 Oslo Band/' | "$PROGRAM" big
+for ending in '' restart; do
+  printf 'browse ann size=100000\n%s\n' "$ending" | "$PROGRAM" big | {
+    read -r _
+    echo 'move 1 2027-04-01' | timeout 20 "$PROGRAM" big || { echo 'the editor hung'; exit 1; }
+    cat > /dev/null
+  }
+done
+
 # Runs that start together take turns, and no edit is lost.
 for id in $(seq 3 12); do echo "put $id 2027-03-02 Oslo Band" | "$PROGRAM" db & done
 wait
