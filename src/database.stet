@@ -47,6 +47,9 @@ pub fn Database.open(folder: Path) -> Database {
   Database { store: replay(saved), journal: opened }
 }
 
+// Lets other runs have the store. What hasn't been committed is lost.
+pub fn Database.close(take self) {}
+
 pub fn replay(saved: [u8]) -> Store {
   // What a store has saved is always accepted, and gives the same store.
   claim every earlier: Store {

@@ -65,6 +65,10 @@ fn run_batch(take batch: Batch, edit db: Database, edit visitors: Visitors) -> B
   claim before io.write_stdout(_) { Database.commit returned _ }
   claim before runner.run(_, _, _) { not Database.commit called }
   claim never uses Stdout except [io.write_stdout]
+
+  // A slow reader holds up no other run, unless the script has kept the store by a `commit`.
+  claim before io.write_stdout(_) { (old batch).ending is :commit or Database.close called }
+
   claim if succeeds and (old db).is_savable() { db.store.is_saved_as(db.saved()) }
   claim db.store.preserves(old db.store)
 
@@ -105,7 +109,7 @@ fn run_script(folder: Path, file: Path?) -> Bool {
     if not run_batch(batch, edit db, edit visitors) { is_all_done = false }
     match ending {
       :commit => opened = db
-      :restart => {}
+      :restart => db.close()
       :end_of_script => return is_all_done
     }
   }
