@@ -55,7 +55,8 @@ real time, begin each batch with `clock now`.
 
 **A script is one batch,** unless `commit` or `restart` splits it. A batch is saved whole or not at
 all, and its answers are printed once it's saved. A program can keep one run open on a pipe, and end
-each request with `commit`. Other runs on that store wait until it ends.
+each request with `commit`. Other runs on that store then wait until its next `restart` or its end,
+where it lets go of the store before it prints.
 
 | Exit code | Meaning |
 |-|-|

@@ -59,21 +59,18 @@ fn open_store(folder: Path) -> Database {
   }
 }
 
-// Returns false if any command was refused.
-fn run_batch(take batch: Batch, edit db: Database, edit visitors: Visitors) -> Bool {
-  // Every command is run, and then saved, before any answer is printed.
-  claim before io.write_stdout(_) { Database.commit returned _ }
-  claim before runner.run(_, _, _) { not Database.commit called }
-  claim never uses Stdout except [io.write_stdout]
-
-  // A slow reader holds up no other run, unless the script has kept the store by a `commit`.
-  claim before io.write_stdout(_) { (old batch).ending is :commit or Database.close called }
-
+// Returns the commands' answers. It clears `is_all_done` if one is refused.
+fn run_and_commit(
+  take commands: List<(Int, Command)>,
+  edit db: Database,
+  edit visitors: Visitors,
+  edit is_all_done: Bool,
+) -> Text {
   claim if succeeds and (old db).is_savable() { db.store.is_saved_as(db.saved()) }
   claim db.store.preserves(old db.store)
 
-  var answers = "", is_all_done = true
-  for (line_number, command) in take batch.commands {
+  var answers = ""
+  for (line_number, command) in take commands {
     invariant if (old db).is_savable() { db.is_savable() }
 
     answer = runner.run(command, edit db, edit visitors) catch refused {
@@ -88,12 +85,38 @@ fn run_batch(take batch: Batch, edit db: Database, edit visitors: Visitors) -> B
     fail Failure.bad_store("the last batch may not have been saved: {e}")
   }
 
-  if batch.ending is :commit { answers.add("committed\n") }
+  answers
+}
+
+// Returns the store if it stays open for the next batch.
+fn run_batch(
+  take batch: Batch,
+  take db: Database,
+  edit visitors: Visitors,
+  edit is_all_done: Bool,
+) -> Database? {
+  // Every command is run, and then saved, before any answer is printed.
+  claim before io.write_stdout(_) { Database.commit returned _ }
+  claim before runner.run(_, _, _) { not Database.commit called }
+  claim never uses Stdout except [io.write_stdout]
+
+  // A slow reader holds up no other run, unless the script has kept the store by a `commit`.
+  claim before io.write_stdout(_) { (old batch).ending is :commit or Database.close called }
+
+  var answers = run_and_commit(take batch.commands, edit db, edit visitors, edit is_all_done)
+  kept: Database? = if batch.ending is :commit {
+    answers.add("committed\n")
+    db
+  } else {
+    db.close()
+    none
+  }
+
   io.write_stdout(answers) catch e {
     fail Failure.lost_output("the last batch was saved, but its answers were lost: {e}")
   }
 
-  is_all_done
+  kept
 }
 
 // Returns false if any command was refused.
@@ -104,14 +127,10 @@ fn run_script(folder: Path, file: Path?) -> Bool {
   loop {
     // The store is only locked once there's a batch, so that one run can be piped into another.
     batch = read_batch(edit input, edit line_number)
-    ending = batch.ending
-    var db = opened.take() else open_store(folder)
-    if not run_batch(batch, edit db, edit visitors) { is_all_done = false }
-    match ending {
-      :commit => opened = db
-      :restart => db.close()
-      :end_of_script => return is_all_done
-    }
+    is_last = batch.ending is :end_of_script
+    db = opened.take() else open_store(folder)
+    opened = run_batch(batch, db, edit visitors, edit is_all_done)
+    if is_last { return is_all_done }
   }
 }
 
