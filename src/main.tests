@@ -314,6 +314,25 @@ test "a run keeps the store through a commit, and reads it again after a restart
   })
 }
 
+test "a run that's open doesn't write over a backup that was restored meanwhile" with scenarios {
+  with_store(() => {
+    backup = Backup.new()
+    front_end = start_command("db")
+    front_end.type_text("delete 1\ncommit\n")
+    expect becomes_true(1m, () => front_end.stdout() == "committed\n")
+
+    backup.restore()
+    front_end.type_text("delete 2\ncommit\n")
+    front_end.close_input()
+    exit_code = front_end.wait_for_exit(1m)
+    expect run("get 1\nget 2")
+      == CommandResult { stdout: "1 2027-03-01 Oslo Aurora\n2 2027-03-01 Bergen 'The Owls'\n" }
+    expect exit_code == 3 and front_end.stdout() == "committed\n"
+    expect front_end.stderr()
+      == "listings: the last batch wasn't saved: head was changed during this run\n"
+  })
+}
+
 test "a token that's been printed survives a power cut in the middle of the run" with scenarios {
   with_store(() => {
     process = start_command("db")
