@@ -67,3 +67,37 @@ test "a missing file is reported, and isn't taken for an empty store" {
   io.remove("db/{each("head", "log.a")}")
   expect contents() fails Damaged { .. }
 }
+
+fn Journal.write_either_way(edit self, text: Str) {
+  if each(true, false) { @replace(text) } else { @append(text) }
+}
+
+type Mishap = removed | cut_short | restored | swapped
+
+test "a write is refused if the files have changed since they were opened, and leaves them" {
+  append("one ")
+  earlier = copy Fs.files
+  var journal = Journal.open("db").0
+  journal.write_either_way("two")
+
+  name = each("db/head", "db/log.{journal.head.side.name}")
+  var saved = io.read("./db/{name[3..]}")
+  match each(Mishap.all) {
+    :removed => _ = Fs.files.swap_remove(name)
+    :cut_short => {
+      saved.truncate(each(0..saved.size))
+      Fs.files[name] = saved
+    }
+    :restored => Fs.files = earlier
+    :swapped => {
+      // This one differs only in its key.
+      var other = Journal.open("other").0
+      other.append("one two")
+      for file in ["head", "log.a"] { Fs.files["db/{file}"] = io.read("other/{file}") }
+    }
+  }
+
+  changed = copy Fs.files
+  expect journal.write_either_way("three") fails _
+  expect Fs.files == changed
+}
