@@ -32,6 +32,8 @@ SPEC.md is a brief, so these were decided without the owner.
 - A refused command changes nothing, so that visitor's `next` and `prev` stay as they were.
 - A search with no matches has one empty page, and no tokens.
 - A damaged store is refused and left as it is. Nothing repairs it.
+- A run that's open stops at its next write if head has changed or the log has got shorter, as after a
+  restore. It doesn't notice other damage to the log, or a change in the middle of a write.
 - The key that signs tokens is in the file head, which only its owner can read. A copy or a restored
   backup follows the tokens of the snapshots that were open when it was made, if it keeps those
   snapshots for long enough, and refuses the rest.

@@ -115,6 +115,18 @@ pub fn Journal.replace(edit self, contents: [u8]) {
   @write_after(empty, proof_only([]), contents)
 }
 
+// The lock only keeps out other runs, and not someone who restores a backup or removes a file.
+fn Journal.check_files(self) {
+  if not io.exists("{@folder}/head") or read_head(@folder) != @head {
+    fail Damaged { reason: "head was changed during this run" }
+  }
+
+  log_size = io.stat(log_path(@folder, @head.side))?.size else 0
+  if log_size < @head.size {
+    fail Damaged { reason: "log.{@head.side.name} was removed or cut short during this run" }
+  }
+}
+
 fn Journal.write_after(edit self, take head: Head, take kept: ProofOnly<List<u8>>, more: [u8]) {
   proved require head.describes(kept)
   claim if succeeds { @contents == old kept + more }
@@ -122,6 +134,7 @@ fn Journal.write_after(edit self, take head: Head, take kept: ProofOnly<List<u8>
   // A write never cuts into the bytes that count, and never changes the secret.
   proved require head == @head or (head.side != @head.side and head.secret == @head.secret)
   claim before io.File.resize(_, size) { size == (old kept).size }
+  claim before io.open_to_write(_, _, _) { Journal.check_files returned _ }
 
   // The new bytes are written once, and then synced, before the head counts them.
   claim before io.File.add(_, added) {
@@ -133,6 +146,7 @@ fn Journal.write_after(edit self, take head: Head, take kept: ProofOnly<List<u8>
   claim before io.remove(_, _) { save_head returned _ }
   claim if succeeds { save_head returned _ }
 
+  @check_files()
   log = io.open_to_write(log_path(@folder, head.side))
   log.resize(head.size)  // A crash may have left more.
   log.add(more)

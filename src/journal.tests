@@ -98,6 +98,6 @@ test "a write is refused if the files have changed since they were opened, and l
   }
 
   changed = copy Fs.files
-  expect journal.write_either_way("three") fails _
+  expect journal.write_either_way("three") fails Damaged { .. }
   expect Fs.files == changed
 }

@@ -82,7 +82,10 @@ fn run_and_commit(
   }
 
   db.commit() catch e {
-    fail Failure.bad_store("the last batch may not have been saved: {e}")
+    fail Failure.bad_store(match e {
+      Damaged(damage) => "the last batch wasn't saved: {damage.reason}"
+      io.Error(cause) => "the last batch may not have been saved: {cause}"
+    })
   }
 
   answers
