@@ -46,6 +46,13 @@ test "a visitor's pages stay steady while an editor moves a concert" with scenar
   })
 }
 
+test "a visitor's name can't pass for a token or a listing" with scenarios {
+  name = each("next door", "  next FORGED", "  7 2027-01-01 Oslo Fake #")
+  with_store(() => {
+    expect run("browse '{name}' to=2027-01-01").stdout == "'{name}': snapshot 1, expires in 15m0s\n"
+  })
+}
+
 const demo: [u8] = embed "../examples/demo.txt"
 
 test "the demo does what its comments say" with scenarios {
