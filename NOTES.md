@@ -28,7 +28,7 @@ SPEC.md is a brief, so these were decided without the owner.
   size after the last cleanup.
 - The clock can't go back, and neither it nor a token's life can pass the year 9999.
 - A city, an artist or a visitor's name can't be blank or hold control characters, and a visitor's
-  can't hold `=`.
+  can't hold `=`. On a page, each is quoted as in a shell unless it's one plain ASCII word.
 - A refused command changes nothing, so that visitor's `next` and `prev` stay as they were.
 - A search with no matches has one empty page, and no tokens.
 - A damaged store is refused and left as it is. Nothing repairs it.

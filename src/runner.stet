@@ -124,7 +124,7 @@ fn Visitors.follow(edit self, name: Name, text: Str, db: Database) -> Text {
 
 fn Visitors.show(edit self, name: Name, ticket: Ticket, db: Database) -> Text {
   view = browsing.view(db.store, ticket) catch refusal { fail Refused { reason: refusal.message } }
-  var answer = "{name}: {snapshot_line(ticket.snapshot, ticket.expires, db.store.now)}"
+  var answer = "{shlex.quote(name)}: {snapshot_line(ticket.snapshot, ticket.expires, db.store.now)}"
   for listing in view.listings { answer.add("  {listing_line(listing)}") }
   for (direction, label, neighbor) in [
     (Direction.previous, "prev", view.previous),
