@@ -60,6 +60,16 @@ pub fn view(store: Store, ticket: Ticket) -> View {
     result.next == Ticket { ..ticket, cursor: :after(last.position()) }
   }
 
+  // There's only a page farther on if this one is full, and a match lies beyond it.
+  claim if succeeds {
+    onward = if ticket.cursor is :before(_) { result.previous } else { result.next }
+    if onward is some(farther) {
+      result.listings.size == ticket.size and any wanted: Listing {
+        store.index.offers(wanted, ticket.snapshot, ticket.filter, farther.cursor)
+      }
+    }
+  }
+
   // A session keeps its snapshot, search and expiry from page to page.
   claim if succeeds {
     (result.previous is not some(previous)

@@ -176,6 +176,13 @@ pub fn Store.snapshot_for(self, terms: Terms, new_stamp: Stamp) -> Snapshot {
   claim @allows(:keep(result)) and result.expires >= @now + terms.lifetime
   claim @snapshots.has(result.revision) or result.stamp == new_stamp
 
+  // It's kept no longer than some visitor's tokens need it.
+  claim result.expires == @now + terms.lifetime
+    or @snapshots.get(result.revision)?.expires == result.expires
+
+  // If it's current, its age starts again, so that the next visitors can share it.
+  claim if result.revision == @index.revision { result.current_at == @now }
+
   // A visitor gets the current listings, or an existing snapshot that's young enough.
   claim result.revision == @index.revision
     or (@snapshots.get(result.revision) is some(joined)
