@@ -105,6 +105,8 @@ pub fn Database.apply(edit self, change: Change) {
 }
 
 pub fn Database.clean_up(edit self) {
+  claim @store.is_cleanup_of(old @store)
+
   @store.clean_up()
   @has_cleaned_up = true
 }

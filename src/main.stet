@@ -68,6 +68,7 @@ fn run_and_commit(
 ) -> Text {
   claim if succeeds and (old db).is_savable() { db.store.is_saved_as(db.saved()) }
   claim db.store.preserves(old db.store)
+  claim runner.run.calls.size == (old commands).size
 
   var answers = ""
   for (line_number, command) in take commands {

@@ -26,6 +26,18 @@ pub fn run(command: Command, edit db: Database, edit visitors: Visitors) -> Text
   // Whatever it does can be saved.
   claim if (old db).is_savable() { db.is_savable() }
 
+  claim if command is :cleanup { succeeds and db.store.is_cleanup_of(old db.store) }
+
+  // No token expires early: the clock only moves when, and as far as, a command says.
+  claim if succeeds {
+    match command {
+      :wait(duration) => db.store.now == old db.store.now + duration
+      :set_clock(moment) => db.store.now == moment
+      :read_system_clock => true
+      else => db.store.now == old db.store.now
+    }
+  }
+
   // An editor's command does just what it says to the current listings, and no other changes them.
   claim if command is :put(_) { succeeds }
   claim if command is :move(id, _) | :delete(id) | :get(id) {

@@ -211,21 +211,26 @@ pub fn Store.snapshot_for(self, terms: Terms, new_stamp: Stamp) -> Snapshot {
   Snapshot { revision: @index.revision, current_at: @now, expires, stamp: new_stamp }
 }
 
+// Whether this has exactly an earlier store's unexpired snapshots, its current versions and those
+// that the snapshots see.
+pub spec fn Store.is_cleanup_of(self, earlier: Store) -> Bool {
+  (every revision: Revision {
+    @snapshots.has(revision)
+      == (earlier.snapshots.get(revision) is some(was) and @now < was.expires)
+  })
+    and every version: Version {
+      @index.holds(version)
+        == (earlier.index.holds(version)
+          and (version.ended is none or any entry in earlier.snapshots.entries() {
+            @now < entry.value.expires and version.is_visible_at(entry.value.revision)
+          }))
+    }
+}
+
 // Forgets the expired snapshots, and the versions that nobody can see any more.
 pub fn Store.clean_up(edit self) {
   claim @preserves(old self) and @now == old @now and @edits == old @edits
-  claim every revision: Revision {
-    @snapshots.has(revision) == ((old @snapshots).get(revision) is some(was) and @now < was.expires)
-  }
-
-  // It keeps exactly the current versions and those that unexpired snapshots see.
-  claim every version: Version {
-    @index.holds(version)
-      == ((old @index).holds(version)
-        and (version.ended is none or any entry in (old @snapshots).entries() {
-          @now < entry.value.expires and version.is_visible_at(entry.value.revision)
-        }))
-  }
+  claim @is_cleanup_of(old self)
 
   // It never changes the current listings.
   claim every listing: Listing {
