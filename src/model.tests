@@ -38,7 +38,15 @@ type Step =
 data Row { id: Int, day: Int, city: City, artist: Artist, serial: Int }
 
 // A snapshot has one too, since its number can come up again after a restore.
-data Snapshot { number: Int, serial: Int, rows: List<Row>, current_at: Int, expires: Int }
+data Snapshot {
+  number: Int,
+  serial: Int,
+  rows: List<Row>,
+  current_at: Int,
+  expires: Int,
+  first_missed_edit_at: Int? = none,
+}
+
 data Session { snapshot_serial: Int, rows: List<Row>, size: Int, offset: Int, expires: Int }
 
 // What the store's files hold, and so what a restore takes back.
@@ -75,6 +83,10 @@ fn Model.replace_row(edit self, id: Int, row: Row?) {
   @serial += 1
   if row is some(new) { @db.rows.push(Row { ..new, serial: @serial }) }
   @db.is_edited = true
+  now = @db.now
+  for edit snapshot in @db.snapshots {
+    if snapshot.first_missed_edit_at is none { snapshot.first_missed_edit_at = now }
+  }
 }
 
 fn Model.browse(edit self, visitor: Visitor, search: Search) {
@@ -111,6 +123,10 @@ fn Model.browse(edit self, visitor: Visitor, search: Search) {
   edit joined = @db.snapshots[@db.snapshots.size - 1]
   if joined.number == @db.opened and not @db.is_edited { joined.current_at = @db.now }
   joined.expires = max(joined.expires, @db.now + ttl)
+
+  // Whatever the rule for joining, nobody misses an edit as old as their limit, from any run.
+  if joined.first_missed_edit_at is some(made) { expect @db.now - made < search.fresh }
+
   rows = joined.rows
     .filter(
       row => (search.city else row.city) == row.city
