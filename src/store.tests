@@ -131,6 +131,8 @@ fn Store.contents(self) -> (Moment, Int, List<Snapshot>, List<Version>) {
 }
 
 test "a store's history rebuilds it exactly, and both go on alike" (stretches: List<List<Action>>) {
+  set_time_limit(120s)  // A long search draws hundreds of stretches that each keep 300 versions.
+
   var store = Store.new(), rebuilt = Store.new()
   for actions in stretches {
     for action in actions {
