@@ -9,6 +9,15 @@ SPEC.md is a brief, so these were decided without the owner.
 - **Does paging extend a token's life?** No. All of a session's tokens expire at one time, which is
   fixed when the session starts.
 - **Which sort orders?** One: by date, and then by id.
+- **Should the end of a pipe commit?** It does, as a file's does. So if a front end dies halfway through
+  a request, that half is saved, and `delete 123` cut short deletes listing 12. The alternative is an
+  option under which only `commit` saves.
+- **Can a wrong clock be put back?** No. After `clock 2207-…` by mistake, every `clock now` is refused,
+  and the rest of its batch runs at a standstill: no token expires, and no snapshot ages. The
+  alternative is a command that ends every snapshot and resets the clock.
+- **Should the store cap `ttl`, or set a least `fresh`?** It doesn't, so visitors who ask for `fresh=0s`
+  and a long `ttl` can keep a snapshot open for each edit, and every page steps over those versions.
+- **Does a search by city or artist need an index?** It has none, so a rare one reads every version.
 
 ## Rules that must always hold
 1. When I page to the end, I get each matching listing in my snapshot exactly once, in order, even

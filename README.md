@@ -62,7 +62,7 @@ where it lets go of the store before it prints.
 |-|-|
 | 1 | A command was refused, as for an expired token. Its answer is `line N refused: …`, and the rest ran |
 | 2 | The script has a mistake, or can't be read. Nothing in that batch ran |
-| 3 | The store is damaged, or it or the output couldn't be written |
+| 3 | The store is damaged or was changed under the run, or it or the output couldn't be written |
 
 ## How it works
 The index (src/index.stet) is a sorted map from date, id and revision to a version of a listing. A
@@ -83,11 +83,13 @@ search, and a step for each version that it passes over, so a rare city or artis
   get a page refused (src/proofs/browsing.stet).
 - A session has the filter, page size and life that its visitor asked for, on every page. A filter
   leaves out just the listings with another city or artist, or outside its dates.
-- Every page but the farthest is full, a visitor who has turned a page can turn back, and an expired
-  token gets no page.
+- Every page but the farthest is full, no token leads past the last match, and a visitor who has turned
+  a page can turn back.
+- An expired token gets no page, and a page only comes from a snapshot with the token's stamp.
 - A new visitor gets the current listings, or an unexpired snapshot that was current more recently
   than their `fresh`. No snapshot is opened while the newest would do. They never miss an edit of
   this run that's as old as their `fresh`, and a restart doesn't change which snapshot they get.
+- A visitor never makes a snapshot last longer than their own tokens.
 - A token reads back as it was written, and is only accepted if all of it is signed.
 
 These stop at pages as values, and a restart in them replays a log that's held in memory. Printing a
@@ -96,24 +98,28 @@ page, and finding a command's token and the store's key, are only tested.
 **Editing and cleanup**
 - `put`, `move` and `delete` change just their own listing, and no other command changes any. No
   command changes what an unexpired snapshot shows, and a refused one changes nothing.
-- Cleanup keeps exactly the current versions and those that unexpired snapshots see. When it runs,
-  and the counts that it prints, are only tested.
+- `wait` and `clock TIME` move the clock just as far as they say, and only `clock now` moves it otherwise.
+- `cleanup` keeps exactly the current versions and those that unexpired snapshots see. The cleanup that
+  runs unasked changes no page or listing. When that one runs, what it removes, and the counts that
+  `cleanup` prints, are only tested.
 
 **Saving**
 - After a commit, the log's bytes rebuild the store, whether they were added to or rewritten. Replaying
   them always succeeds, and gives the same clock, versions and snapshots (src/contents.stet says what
   a log means).
-- A batch's commands are all run, and then committed, before any answer is printed. Only opening a
-  store and committing write files.
+- A batch runs as many commands as it has, and then commits, before any answer is printed. Unless it
+  ends with `commit`, it closes the store first too. Only opening a store and committing write files.
 - A write adds its bytes, syncs them, and then saves a head with the log's new size and checksum.
 
-These stop at the calls to the disk. They take it that a run reads the bytes that the last commit
-wrote, and that the log was written by this build's rules.
+These stop at the calls to the disk, and that a head is saved durably is only tested. They take it
+that a run reads the bytes that the last commit wrote, and that the log was written by this build's
+rules.
 
 ## What's only tested
 - That the files hold what was committed: a batch survives whole or not at all through kills, power
   cuts and disk failures, also in a cleanup that runs unasked, and runs take turns. These are simulated.
 - That an earlier build's files and tokens still work (src/earlier_build.tests).
+- That a visitor never misses an edit from an earlier run that's as old as their `fresh`.
 - That a restored backup never gives a token another snapshot's page, which rests on stamps not
   being drawn twice.
 - That an altered or foreign token is refused, which rests on HMAC-SHA-256, and that only a store's
@@ -123,3 +129,4 @@ wrote, and that the log was written by this build's rules.
 
 ## What's checked at run time
 Each token's signature, the files' checksums, and that each change in a log is one that the store allows.
+Before each write, that head is the one that this run last saw, and that the log is no shorter.
