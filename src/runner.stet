@@ -99,7 +99,8 @@ fn start_session(edit db: Database, search: Search) -> Ticket {
     browsing.is_backed(result, db.store)
       and result.cursor is :start
       and result.expires == db.store.now + search.terms.lifetime
-      and result.snapshot == (old db).store.snapshot_for(search.terms, result.stamp).revision
+      and db.store.snapshots.get(result.snapshot)
+        == (old db).store.snapshot_for(search.terms, result.stamp)
   }
 
   // It's for the visitor's own search, and only a token that would outlast the clock is refused.
