@@ -230,6 +230,7 @@ fn open_two_snapshots() -> Text {
 }
 
 test "whatever fails, a batch is saved whole or not at all, and old tokens work" with scenarios {
+  set_time_limit(120s)
   job = each(Job.edit_and_browse, Job.clean_up)
   with_store(
     () => check_all_or_nothing(
