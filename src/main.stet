@@ -1,4 +1,4 @@
-// listings STORE [SCRIPT]
+// listings [--require-commit] STORE [SCRIPT]
 //
 // Runs a script in batches. A batch is read and checked, then run, then saved, and only then are
 // its answers printed. So nobody is shown a token or an edit that a crash could take back.
@@ -18,7 +18,11 @@ import ./script { Command }
 //     next VISITOR | prev VISITOR | resume VISITOR TOKEN
 //     wait DURATION | clock TIME | clock now
 //     cleanup | status | commit | restart
-data Options { store: cli.File, script: cli.File? }
+data Options {
+  store: cli.File,
+  script: cli.File?,
+  require_commit: Bool,  // only run a batch that commit or restart ends, as a pipe needs
+}
 
 Options is cli.Cli { store as "STORE", script as "SCRIPT" }
 

@@ -186,6 +186,44 @@ test "a mistake in a script undoes its batch, but not an earlier one" with scena
   })
 }
 
+fn run_requiring_commit(script: [u8]) -> CommandResult {
+  run_command("--require-commit db", input: script)
+}
+
+test "with --require-commit, a request that's cut short does nothing" with scenarios {
+  scenarios.run(main, autostart: false, () => {
+    cut_short = run_requiring_commit("""
+      put 12 2027-03-01 Oslo Aurora
+      put 123 2027-03-02 Oslo 'The Owls'
+      commit
+      get 12
+      move 123 2027-04-01
+      delete 12
+      """)
+    expect run("get 12\nget 123")
+      == CommandResult { stdout: "12 2027-03-01 Oslo Aurora\n123 2027-03-02 Oslo 'The Owls'\n" }
+    expect cut_short == CommandResult {
+      exit_code: 2,
+      stdout: "committed\n",
+      stderr: "listings: the last batch had no `commit`, so none of it ran\n",
+    }
+
+    expect run_requiring_commit("delete 123\nrestart\nget 123\nget 12\ncommit") == CommandResult {
+      exit_code: 1,
+      stdout: "line 3 refused: there's no listing 123\n12 2027-03-01 Oslo Aurora\ncommitted\n",
+    }
+  })
+}
+
+test "with --require-commit, a script can be empty, or end in blanks and comments" with scenarios {
+  edits = "put 1 2027-03-01 Oslo Aurora\nget 1\nrestart\n\n# that's all\n"
+  scenarios.run(main, autostart: false, files: [("edits.txt", edits)], () => {
+    expect run_requiring_commit(each("", "\n# nothing")) == CommandResult {}
+    expect run_command("--require-commit db edits.txt")
+      == CommandResult { stdout: "1 2027-03-01 Oslo Aurora\n" }
+  })
+}
+
 test "clock now expires tokens by real time" with scenarios {
   with_store(() => {
     next = token_in(run("clock now\nbrowse ann size=1 ttl=1h").stdout, "next")

@@ -62,4 +62,4 @@ run 3 status
 expect_text err 'the store is damaged'
 
 "$PROGRAM" --help > out
-expect_text out 'usage: listings STORE [SCRIPT]'
+expect_text out 'usage: listings [options] STORE [SCRIPT]'
