@@ -128,7 +128,12 @@ fn run_batch(
 }
 
 // Returns false if any command was refused.
-fn run_script(folder: Path, file: Path?) -> Bool {
+fn run_script(folder: Path, file: Path?, require_commit: Bool) -> Bool {
+  // If a commit is required, no command runs just because the input ended.
+  claim before run_batch(started, _, _, _) {
+    not require_commit or started.ending is :commit | :restart or started.commands.is_empty()
+  }
+
   var input = io.reader_or_stdin(file) catch e { fail Failure.bad_script("{e}") }
   var line_number = 0, visitors = Visitors.new(), is_all_done = true
   var opened: Database? = none
@@ -144,7 +149,11 @@ fn run_script(folder: Path, file: Path?) -> Bool {
 
 fn main() -> u8 {
   options = cli.read<Options>("listings") catch e { return cli.report(e) }
-  is_all_done = run_script(options.store.path(), options.script?.path()) catch failure {
+  is_all_done = run_script(
+    options.store.path(),
+    options.script?.path(),
+    options.require_commit,
+  ) catch failure {
     (exit_code, message) = match failure {
       :bad_script(message) => (u8(2), message)
       :bad_store(message) | :lost_output(message) => (u8(3), message)
