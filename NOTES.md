@@ -9,9 +9,6 @@ SPEC.md is a brief, so these were decided without the owner.
 - **Does paging extend a token's life?** No. All of a session's tokens expire at one time, which is
   fixed when the session starts.
 - **Which sort orders?** One: by date, and then by id.
-- **Should the end of a pipe commit?** It does, as a file's does. So if a front end dies halfway through
-  a request, that half is saved, and `delete 123` cut short deletes listing 12. The alternative is an
-  option under which only `commit` saves.
 - **Can a wrong clock be put back?** No. After `clock 2207-…` by mistake, every `clock now` is refused,
   and the rest of its batch runs at a standstill: no token expires, and no snapshot ages. The
   alternative is a command that ends every snapshot and resets the clock.
@@ -28,6 +25,8 @@ SPEC.md is a brief, so these were decided without the owner.
 5. An edit or a token that I've been shown survives a restart, a kill or a power cut.
 6. A token that's expired, altered or from another store is refused. It never gives me a wrong page.
 7. A new build opens my store, and follows the tokens that an earlier build gave me.
+8. With `--require-commit`, wherever my input is cut off, the store holds just what my finished
+   batches did.
 
 ## Other rules
 - A token stops working at the instant that it expires, even if a later visitor keeps its snapshot open.
@@ -39,6 +38,9 @@ SPEC.md is a brief, so these were decided without the owner.
 - A city, an artist or a visitor's name can't be blank or hold control characters, and a visitor's
   can't hold `=`. On a page, each is quoted as in a shell unless it's one plain ASCII word.
 - A refused command changes nothing, so that visitor's `next` and `prev` stay as they were.
+- A mistake ends a run at once. With `--require-commit`, its message also says that no `commit` came
+  before it, since the line may have been cut short. A line that isn't UTF-8 is a mistake, even if it's
+  a comment that was cut in the middle of a character.
 - A search with no matches has one empty page, and no tokens.
 - A damaged store is refused and left as it is. Nothing repairs it.
 - A run that's open stops at its next write if head has changed or the log has got shorter, as after a

@@ -9,8 +9,8 @@ unexpired snapshot sees.
     stet build -o tmp/listings
     tmp/listings tmp/demo examples/demo.txt
 
-`listings STORE [SCRIPT]` runs a script, or standard input, on the store in the folder STORE. It makes
-the store if it's missing. A token from one run works in the next:
+`listings [--require-commit] STORE [SCRIPT]` runs a script, or standard input, on the store in the
+folder STORE. It makes the store if it's missing. A token from one run works in the next:
 
     tmp/listings tmp/shows > tmp/page <<END
     put 1 2027-03-01 Oslo Aurora
@@ -58,10 +58,16 @@ all, and its answers are printed once it's saved. A program can keep one run ope
 each request with `commit`. Other runs on that store then wait until its next `restart` or its end,
 where it lets go of the store before it prints.
 
+**A program on a pipe should use `--require-commit`.** Without it, the end of the input ends a batch
+too. So if the program dies in the middle of a request, that half is saved, and `delete 123` that's cut
+short deletes listing 12. With it, a batch only runs if a `commit` or `restart` line ends it, and that
+line needs no newline. If any command follows the last such line, none of those commands runs or is
+answered, and the exit code is 2. Earlier batches stay saved. Blank lines and comments may follow it.
+
 | Exit code | Meaning |
 |-|-|
 | 1 | A command was refused, as for an expired token. Its answer is `line N refused: …`, and the rest ran |
-| 2 | The script has a mistake, or can't be read. Nothing in that batch ran |
+| 2 | The script has a mistake, can't be read, or lacks a required `commit`. Nothing in that batch ran |
 | 3 | The store is damaged or was changed under the run, or it or the output couldn't be written |
 
 ## How it works
@@ -109,6 +115,8 @@ page, and finding a command's token and the store's key, are only tested.
   a log means).
 - A batch runs as many commands as it has, and then commits, before any answer is printed. Unless it
   ends with `commit`, it closes the store first too. Only opening a store and committing write files.
+- With `--require-commit`, a batch that has commands only runs if it was read as ending with `commit`
+  or `restart`. Reading it is only tested, on scripts that are cut off at any byte.
 - A write adds its bytes, syncs them, and then saves a head with the log's new size and checksum.
 
 These stop at the calls to the disk, and that a head is saved durably is only tested. They take it

@@ -38,13 +38,25 @@ type Ending = commit | restart | end_of_script
 // Each command comes with its line's number.
 type Batch { commands: List<(Int, Command)>, ending: Ending }
 
-fn read_batch(edit input: io.Reader, edit line_number: Int) -> Batch {
+fn read_batch(edit input: io.Reader, edit line_number: Int, require_commit: Bool) -> Batch {
   var commands = List<(Int, Command)>()
   loop {
     next = input.read_line() catch e { fail Failure.bad_script("{e}") }
-    text = next else return Batch { commands, ending: :end_of_script }
+    text = next else {
+      if require_commit and not commands.is_empty() {
+        fail Failure.bad_script("the last batch had no `commit`, so none of it ran")
+      }
+
+      return Batch { commands, ending: :end_of_script }
+    }
+
     line_number += 1
-    line = script.parse(text) catch e { fail Failure.bad_script("line {line_number}: {e.message}") }
+    line = script.parse(text) catch e {
+      // The line may have been cut short. Reading on to find out could wait for good on a pipe.
+      note = if require_commit { "; the last batch had no `commit` before this line" } else { "" }
+      fail Failure.bad_script("line {line_number}: {e.message}{note}")
+    }
+
     match take line {
       :blank => {}
       :command(command) => commands.push((line_number, command))
@@ -139,7 +151,7 @@ fn run_script(folder: Path, file: Path?, require_commit: Bool) -> Bool {
   var opened: Database? = none
   loop {
     // The store is only locked once there's a batch, so that one run can be piped into another.
-    batch = read_batch(edit input, edit line_number)
+    batch = read_batch(edit input, edit line_number, require_commit)
     is_last = batch.ending is :end_of_script
     db = opened.take() else open_store(folder)
     opened = run_batch(batch, db, edit visitors, edit is_all_done)

@@ -224,6 +224,17 @@ test "with --require-commit, a script can be empty, or end in blanks and comment
   })
 }
 
+test "with --require-commit, a mistake is reported without waiting for more input" with scenarios {
+  with_store(() => {
+    front_end = start_command("--require-commit db")
+    front_end.type_text("delete 1\nmove 3\n")
+    expect front_end.wait_for_exit(1m) == 2
+    expect front_end.stderr()
+      == "listings: line 2: usage: move ID DATE; the last batch had no `commit` before this line\n"
+    expect run("get 1").exit_code == 0
+  })
+}
+
 test "clock now expires tokens by real time" with scenarios {
   with_store(() => {
     next = token_in(run("clock now\nbrowse ann size=1 ttl=1h").stdout, "next")

@@ -50,6 +50,15 @@ wait
 run 0 status
 expect_text out '12 listings'
 
+# The option isn't taken for the store or the script, and a request that's cut short does nothing.
+printf 'get 1\ncommit\ndelete 1' > cut
+code=0
+"$PROGRAM" --require-commit db cut > out 2> err || code=$?
+[ "$code" = 2 ] || { echo "a request was cut short, but the exit code was $code"; exit 1; }
+expect_text out committed
+expect_text err 'the last batch had no `commit`'
+run 0 'get 1'
+
 run 1 "clock now
 resume ann $token"
 expect_text out 'the token has expired'
