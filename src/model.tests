@@ -9,6 +9,7 @@ import ./printed { tokens_in, without_tokens }
 
 type Few = Int where 0 <= it <= 2
 type Id = Int where 0 <= it <= 4
+type Shift = Int where -2 <= it <= 9
 type Visitor = ann | bo
 type City = oslo | bergen
 type Artist = aurora | sigrid
@@ -25,6 +26,8 @@ type Step =
   | prev(Visitor)
   | resume(Visitor, tokens_back: u8)  // This follows any token that an earlier run printed.
   | wait
+  | mistype_year
+  | reset(seconds_back: Shift)
   | cleanup
   | status
   | commit
@@ -71,6 +74,8 @@ type Model {
   script: List<Text> = [],
   output: Text = "",
 }
+
+const mistyped_seconds = 180 * 365 * 24 * 60 * 60
 
 fn date(day: Int) -> Text { "2027-03-0{day + 1}" }
 
@@ -190,6 +195,17 @@ fn Model.clean_up(edit self) -> Text {
   "removed {versions} and {snapshots}\n"
 }
 
+// Counts from the right time, which is the clock's without the mistyped years.
+fn Model.reset(edit self, seconds_back: Shift) {
+  time = @db.now % mistyped_seconds - seconds_back
+  @script.push("clock reset {Moment.from_seconds(time)}")
+  if time < 0 { return @refuse("the clock can't be before 1970") }
+
+  @db.now = time
+  for edit snapshot in @db.snapshots { snapshot.expires = time }
+  @output.add(@clean_up())
+}
+
 fn Model.print_status(edit self) {
   listings = @db.rows.size.with_noun("listing", "listings")
   versions = @version_count().with_noun("version", "versions")
@@ -255,6 +271,11 @@ fn Model.take_step(edit self, step: Step) {
       @script.push("wait 1s")
       @db.now += 1
     }
+    :mistype_year => {
+      @db.now = mistyped_seconds + @db.now % mistyped_seconds
+      @script.push("clock {Moment.from_seconds(@db.now)}")
+    }
+    :reset(seconds_back) => @reset(seconds_back)
     :cleanup => {
       @script.push("cleanup")
       @output.add(@clean_up())
@@ -321,7 +342,7 @@ test "a long, busy script gives the model's output" with scenarios {
     visitor = Visitor.all[rng.below(2)]
     id = rng.below(5)
     few = rng.below(3)
-    match rng.below(32) {
+    match rng.below(33) {
       0..=1 => Step.put(id, few, City.all[rng.below(2)], Artist.all[rng.below(2)])
       2..=4 => :move(id, few)
       5 => :delete(id)
@@ -345,6 +366,7 @@ test "a long, busy script gives the model's output" with scenarios {
       27 => :commit
       28 => :back_up
       29 => :restore
+      30 => if few == 0 { :mistype_year } else { :reset(rng.below(12) - 2) }
       else => :end_run(few == 0)
     }
   })
