@@ -1,25 +1,15 @@
 # Notes
 
 ## Open questions
-SPEC.md is a brief, so these were decided without the owner.
-- **Whose clock?** The store has its own, which only a script moves, so that a script gives the same
-  pages on every run. A script that wants real time has to begin with `clock now`.
-- **What is "fresh enough"?** Each visitor says how old a snapshot may be. A snapshot's age counts
-  from the last time that a visitor found it current. One that no edit has followed is always fresh.
-- **Does paging extend a token's life?** No. All of a session's tokens expire at one time, which is
-  fixed when the session starts.
-- **Which sort orders?** One: by date, and then by id.
-- **Can a wrong clock be put back?** No. After `clock 2207-…` by mistake, every `clock now` is refused,
-  and the rest of its batch runs at a standstill: no token expires, and no snapshot ages. The
-  alternative is a command that ends every snapshot and resets the clock.
-- **Should the store cap `ttl`, or set a least `fresh`?** It doesn't, so visitors who ask for `fresh=0s`
-  and a long `ttl` can keep a snapshot open for each edit, and every page steps over those versions.
-- **Does a search by city or artist need an index?** It has none, so a rare one reads every version.
+- **Should a reset outlast a restore?** It doesn't. A backup from before a reset has its old clock and
+  snapshots, so restoring it brings their tokens back, with the pages that they had. To end them, reset
+  again after the restore. Anything more would need a record that's kept outside the store.
 
 ## Rules that must always hold
 1. When I page to the end, I get each matching listing in my snapshot exactly once, in order, even
    when dates tie. Paging backward gives me the same listings.
-2. Nothing that editors, other visitors or cleanup do changes my pages before my token expires.
+2. Unless the clock is reset, nothing that editors, other visitors or cleanup do changes my pages
+   before my token expires.
 3. I'm only put on an existing snapshot if it's as fresh as I asked for.
 4. Cleanup keeps the current versions and those that unexpired snapshots see, and nothing else.
 5. An edit or a token that I've been shown survives a restart, a kill or a power cut.
@@ -27,14 +17,20 @@ SPEC.md is a brief, so these were decided without the owner.
 7. A new build opens my store, and follows the tokens that an earlier build gave me.
 8. With `--require-commit`, wherever my input is cut off, the store holds just what my finished
    batches did.
+9. A token from before a reset never gives a page again, and a reset never changes a current listing.
 
 ## Other rules
+- All of a session's tokens expire at one time, which is fixed when it starts. Paging doesn't extend it.
 - A token stops working at the instant that it expires, even if a later visitor keeps its snapshot open.
+- A snapshot's age counts from the last time that a visitor found it current. One that no edit has
+  followed is always fresh.
 - A visitor only considers the newest snapshot. Snapshots are numbered from 1, and no number is reused.
 - A version that's replaced before any snapshot is opened on it is dropped at once.
 - Cleanup also runs unasked at the end of a batch that takes the log past 64 KiB and past twice its
   size after the last cleanup.
-- The clock can't go back, and neither it nor a token's life can pass the year 9999.
+- Neither the clock, even by a reset, nor a token's life can pass the year 9999.
+- A token from before a reset is refused as one that this store didn't give out, or as expired if the
+  clock is past its time.
 - A city, an artist or a visitor's name can't be blank or hold control characters, and a visitor's
   can't hold `=`. On a page, each is quoted as in a shell unless it's one plain ASCII word.
 - A refused command changes nothing, so that visitor's `next` and `prev` stay as they were.

@@ -37,6 +37,7 @@ A line has one command. Words are quoted as in a shell, and `#` begins a comment
 | `next VISITOR`, `prev VISITOR` | Follows a token on that visitor's latest page in this run |
 | `resume VISITOR TOKEN` | Follows any token, such as one from an earlier run |
 | `wait DURATION`, `clock TIME`, `clock now` | Moves the store's clock forward |
+| `clock reset TIME`, `clock reset now` | Sets it to any time from 1970 on, and ends every session |
 | `cleanup` | Drops expired snapshots and unseen versions, from the files too |
 | `status` | Counts the listings and versions, and lists the snapshots |
 | `commit` | Ends a batch, and prints `committed` |
@@ -52,6 +53,11 @@ A line has one command. Words are quoted as in a shell, and `#` begins a comment
 
 **Time only passes when a script says so.** The clock starts in 1970 and is saved with the store. For
 real time, begin each batch with `clock now`.
+
+**A reset ends every session.** It's for a clock that was set too far ahead, since `clock` and `wait`
+never go back. It ends every snapshot, keeps just the current versions, and prints what it removed as
+`cleanup` does. No current listing changes. Every earlier token is refused from then on, whatever the
+clock says, so visitors have to `browse` again.
 
 **A script is one batch,** unless `commit` or `restart` splits it. A batch is saved whole or not at
 all, and its answers are printed once it's saved. A program can keep one run open on a pipe, and end
@@ -86,7 +92,7 @@ search, and a step for each version that it passes over, so a rare city or artis
 - A visitor who pages to the end gets each matching listing in their snapshot exactly once, in order,
   even when dates tie, and nothing else. Paging backward gets the earlier ones in the same way. That
   holds whatever edits, visitors, cleanups and restarts come between the pages, and only expiry can
-  get a page refused (src/proofs/browsing.stet).
+  get a page refused, so long as the clock isn't reset (src/proofs/browsing.stet).
 - A session has the filter, page size and life that its visitor asked for, on every page. A filter
   leaves out just the listings with another city or artist, or outside its dates.
 - Every page but the farthest is full, no token leads past the last match, and a visitor who has turned
@@ -103,8 +109,9 @@ page, and finding a command's token and the store's key, are only tested.
 
 **Editing and cleanup**
 - `put`, `move` and `delete` change just their own listing, and no other command changes any. No
-  command changes what an unexpired snapshot shows, and a refused one changes nothing.
-- `wait` and `clock TIME` move the clock just as far as they say, and only `clock now` moves it otherwise.
+  command but a reset changes what an unexpired snapshot shows, and a refused one changes nothing.
+- `wait`, `clock TIME` and `clock reset TIME` move the clock just where they say, and only `clock now`
+  and `clock reset now` move it otherwise.
 - `cleanup` keeps exactly the current versions and those that unexpired snapshots see. The cleanup that
   runs unasked changes no page or listing. When that one runs, what it removes, and the counts that
   `cleanup` prints, are only tested.

@@ -111,6 +111,13 @@ pub fn Database.clean_up(edit self) {
   @has_cleaned_up = true
 }
 
+pub fn Database.reset_clock(edit self, time: Moment) {
+  proved require Moment.epoch() <= time <= store.last_moment
+
+  @store.reset_clock(time)
+  @has_cleaned_up = true
+}
+
 // Saves all that has happened since the last commit, or none of it. If the journal has doubled
 // since it was last rewritten, this cleans up first, so that a store doesn't grow without limit.
 pub fn Database.commit(edit self) {

@@ -46,6 +46,18 @@ test "cleanup takes a version out of the files once its snapshot has expired" {
   expect is_on_disk("Oslo") and not is_on_disk("Bergen")
 }
 
+test "a reset takes it out of the files at once" {
+  with_database((edit database) => {
+    database.apply(:put(concert(1, 10, "Bergen")))
+    visit(edit database)
+    database.apply(:put(concert(1, 10, "Oslo")))
+  })
+
+  expect is_on_disk("Bergen")
+  with_database((edit database) => database.reset_clock(database.store.now))
+  expect is_on_disk("Oslo") and not is_on_disk("Bergen")
+}
+
 test "a store that's never told to clean up stays small" {
   for round in 0..200 {
     with_database((edit database) => {

@@ -16,7 +16,7 @@ import ./script { Command }
 //     put ID DATE CITY ARTIST | move ID DATE | delete ID | get ID
 //     browse VISITOR [size=10 city= artist= from= to= fresh=30s ttl=15m]
 //     next VISITOR | prev VISITOR | resume VISITOR TOKEN
-//     wait DURATION | clock TIME | clock now
+//     wait DURATION | clock TIME | clock now | clock reset TIME | clock reset now
 //     cleanup | status | commit | restart
 data Options {
   store: cli.File,
@@ -83,7 +83,7 @@ fn run_and_commit(
   edit is_all_done: Bool,
 ) -> Text {
   claim if succeeds and (old db).is_savable() { db.store.is_saved_as(db.saved()) }
-  claim db.store.preserves(old db.store)
+  claim db.store.preserves(old db.store) or any line in old commands { line.1 is :reset_clock(_) }
   claim runner.run.calls.size == (old commands).size
 
   var answers = ""

@@ -1,6 +1,8 @@
 // Runs `clock reset` in the real main, on a simulated machine.
+import tasks
 import server/scenarios { CommandResult, run_command }
 import ./main
+import ./printed { token_in }
 
 fn run(script: Str) -> CommandResult { run_command("db", input: script) }
 
@@ -55,5 +57,80 @@ test "`clock reset now` comes back from the far future" with scenarios {
       0 listings in 0 versions at 8000-01-01T00:00:00.000Z
 
       """
+  })
+}
+
+const two_concerts = """
+  clock 2027-01-07T12:00:00Z
+  put 1 2027-03-01 Oslo Aurora
+  put 2 2027-03-02 Oslo Sigrid
+  """
+
+fn with_store(scene: fn()) {
+  scenarios.run(main.main, autostart: false, () => {
+    expect run(two_concerts) == CommandResult {}
+    scene()
+  })
+}
+
+test "after `clock reset now`, tokens expire by real time again" with scenarios {
+  with_store(() => {
+    first = run("clock 2207-01-07T12:00:00Z\nclock reset now\nbrowse ann size=1 ttl=1h")
+    next = token_in(first.stdout, "next")
+    _ = tasks.sleep(59m)
+    expect run("clock now\nresume ann {next}").exit_code == 0
+    _ = tasks.sleep(1m)
+    expect run("clock now\nresume ann {next}").stdout == "line 2 refused: the token has expired\n"
+  })
+}
+
+test "a token from before a reset never gives a page, even if it had expired" with scenarios {
+  before = each("", "wait 15m", "wait 15m\ncleanup", "move 1 2027-04-01")
+  time = each("2027-01-07T11:00:00Z", "2027-01-07T12:00:00Z", "2027-01-07T12:01:00Z")
+  after = each("", "restart")
+  with_store(() => {
+    next = token_in(run("browse ann size=1").stdout, "next")
+
+    // Cy's snapshot would last long enough for any of the old tokens.
+    result = run("""
+      resume bo {next}
+      resume ann {next}
+      prev ann
+      {before}
+      clock reset {time}
+      {after}
+      browse cy ttl=1y
+      commit
+      next ann
+      prev bo
+      resume ann {next}
+      """)
+    refusal = "refused: the token isn't one that this store gave out"
+    answers = (result.stdout.cut_text("committed\n").1 else panic("no commit")).lines()
+    expect answers.size == 3 and answers.all(answer => answer.ends_with(refusal))
+    expect result.stdout.contains("cy: snapshot 2,")
+    expect run("resume ann {next}") == CommandResult { exit_code: 1, stdout: "line 1 {refusal}\n" }
+  })
+}
+
+test "a reset outside the years 1970 to 9999 is refused, and ends no session" with scenarios {
+  (time, reason) = each(
+    ("1969-12-31T23:59:59.999999Z", "the clock can't be before 1970"),
+    ("1970-01-01T00:59:59+01:00", "the clock can't be before 1970"),
+    ("9999-12-31T23:59:59.000001Z", "the clock can't pass the year 9999"),
+  )
+  with_store(() => {
+    look = "status\nresume ann {token_in(run("browse ann size=1").stdout, "next")}"
+    seen = run(look).stdout
+    expect run("clock reset {time}\n{look}")
+      == CommandResult { exit_code: 1, stdout: "line 1 refused: {reason}\n{seen}" }
+  })
+}
+
+test "a reset can reach either end of those years" with scenarios {
+  time = each("1970-01-01T00:00:00.000Z", "9999-12-31T23:59:59.000Z")
+  with_store(() => {
+    expect run("clock reset {time}").exit_code == 0
+    expect run("status").stdout == "2 listings in 2 versions at {time}\n"
   })
 }

@@ -19,8 +19,8 @@ pub fn Visitors.new() -> Visitors { Visitors {} }
 
 // Returns the answer, which is whole lines, or empty for a command that has nothing to say.
 pub fn run(command: Command, edit db: Database, edit visitors: Visitors) -> Text {
-  // No command changes what an unexpired snapshot shows, and a refused one changes nothing at all.
-  claim db.store.preserves(old db.store)
+  // Only a reset changes what an unexpired snapshot shows, and a refused command changes nothing.
+  claim command is :reset_clock(_) or db.store.preserves(old db.store)
   claim if fails { identical(db, old db) and identical(visitors, old visitors) }
 
   // Whatever it does can be saved.
@@ -32,8 +32,8 @@ pub fn run(command: Command, edit db: Database, edit visitors: Visitors) -> Text
   claim if succeeds {
     match command {
       :wait(duration) => db.store.now == old db.store.now + duration
-      :set_clock(moment) => db.store.now == moment
-      :read_system_clock => true
+      :set_clock(moment) | :reset_clock(some(moment)) => db.store.now == moment
+      :read_system_clock | :reset_clock(none) => true
       else => db.store.now == old db.store.now
     }
   }
@@ -70,7 +70,8 @@ pub fn run(command: Command, edit db: Database, edit visitors: Visitors) -> Text
     :wait(duration) => set_clock(edit db, db.store.now + duration)
     :set_clock(moment) => set_clock(edit db, moment)
     :read_system_clock => set_clock(edit db, Clock.now())
-    :cleanup => return clean_up(edit db)
+    :reset_clock(moment) => return reset_clock(edit db, moment else Clock.now())
+    :cleanup => return report_removals(edit db, (edit cleaned) => cleaned.clean_up())
     :status => return status(db.store)
   }
 
@@ -86,11 +87,20 @@ fn set_clock(edit db: Database, moment: Moment) {
     fail Refused { reason: "the clock can't go back from {db.store.now}" }
   }
 
+  check_year(moment)
+  db.apply(:set_clock(moment))
+}
+
+fn reset_clock(edit db: Database, moment: Moment) -> Text {
+  check_year(moment)
+  report_removals(edit db, (edit cleaned) => cleaned.reset_clock(moment))
+}
+
+fn check_year(moment: Moment) {
+  if moment < Moment.epoch() { fail Refused { reason: "the clock can't be before 1970" } }
   if moment > last_moment {
     fail Refused { reason: "the clock can't pass the year 9999" }
   }
-
-  db.apply(:set_clock(moment))
 }
 
 fn start_session(edit db: Database, search: Search) -> Ticket {
@@ -165,10 +175,10 @@ fn snapshot_line(number: Int, expires: Moment, now: Moment) -> Text {
   "snapshot {number}, expires in {time.format_duration(expires - now)}\n"
 }
 
-fn clean_up(edit db: Database) -> Text {
+fn report_removals(edit db: Database, remove: fn(edit Database)) -> Text {
   had_versions = db.store.index.version_count()
   had_snapshots = db.store.snapshots.size
-  db.clean_up()
+  remove(edit db)
   versions = (had_versions - db.store.index.version_count()).with_noun("version", "versions")
   snapshots = (had_snapshots - db.store.snapshots.size).with_noun("snapshot", "snapshots")
   "removed {versions} and {snapshots}\n"

@@ -22,6 +22,7 @@ pub type Command =
   | wait(Duration)
   | set_clock(Moment)
   | read_system_clock
+  | reset_clock(Moment?)  // With none, it's reset to the system's time.
   | cleanup
   | status
 
@@ -40,7 +41,7 @@ table Verb | operands: Str {
   prev     | " VISITOR"
   resume   | " VISITOR TOKEN"
   wait     | " DURATION"
-  clock    | " TIME, or clock now"
+  clock    | " TIME, or clock now, or clock reset TIME, or clock reset now"
   cleanup  | ""
   status   | ""
   commit   | ""
@@ -71,6 +72,8 @@ pub fn parse(line: [u8]) -> Line {
     (:wait, [duration]) => :wait(parse_duration(duration))
     (:clock, ["now"]) => :read_system_clock
     (:clock, [moment]) => :set_clock(parse_moment(moment))
+    (:clock, ["reset", "now"]) => :reset_clock(none)
+    (:clock, ["reset", moment]) => :reset_clock(parse_moment(moment))
     (:cleanup, []) => :cleanup
     (:status, []) => :status
     (:commit, []) => return :commit

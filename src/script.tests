@@ -34,6 +34,8 @@ test "a mistake says what was expected" {
   expect mistake_in("put 1 2027-03-10 Oslo {each("''", `$'a\nb'`)}").starts_with("expected a name")
   expect mistake_in("wait {each("-1s", "5", "soon")}").starts_with("expected a duration")
   expect mistake_in("clock 2027-03-01").starts_with("expected a time")
+  expect mistake_in("clock reset {each("", "2027-03-01", "reset")}").starts_with("expected a time")
+  expect mistake_in("clock reset now now").starts_with("usage: clock TIME")
 }
 
 test "browse refuses options that it can't honor" {

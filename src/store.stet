@@ -31,8 +31,8 @@ pub type Store {
     }
   }
 
-  // Nothing that's done to a store changes a visitor's pages.
-  claim every pub method { @preserves(old self) }
+  // Nothing that's done to a store, short of a reset, changes a visitor's pages.
+  claim every pub method except [reset_clock] { @preserves(old self) }
 
 // When an edit was made, and the first revision that shows it. Only proofs keep these.
 pub data Edit { at: Moment, revision: Revision }
@@ -245,6 +245,18 @@ pub fn Store.clean_up(edit self) {
   now = @now
   @snapshots.retain((_, snapshot) => not snapshot.is_expired(now))
   @index.keep_only(@snapshots.keys())
+}
+
+// Ends every snapshot, keeps just the current versions, and sets the clock to any time. No Change
+// does this, so it's saved as a cleanup is, by a new history.
+pub fn Store.reset_clock(edit self, time: Moment) {
+  proved require Moment.epoch() <= time <= last_moment
+
+  // No snapshot's number is used again, so no clock can bring its tokens back.
+  if @snapshots.has(@index.revision) { @index.begin(@index.revision + 1) }
+  @snapshots = SortedMap.new()
+  @index.keep_only([])
+  @now = time
 }
 
 // Returns a log of changes that turn a new store into this one.

@@ -113,6 +113,7 @@ type Action =
   | visit(max_age: Few, lifetime: Few)
   | wait
   | cleanup
+  | reset(second: Few)
 
 fn Store.act(edit self, action: Action) {
   match action {
@@ -123,6 +124,7 @@ fn Store.act(edit self, action: Action) {
     :visit(max_age, lifetime) => _ = @visit(1s * (max_age - 1), 1s * lifetime)
     :wait => @wait(1s)
     :cleanup => @clean_up()
+    :reset(second) => @reset_clock(Moment.from_seconds(second))
   }
 }
 
