@@ -98,3 +98,17 @@ test "so does a token with a stamp" with scenarios {
       == "ann: snapshot 1, expires in 1h0m0s\n  2 2027-03-05 Oslo Sigrid\n  prev\n"
   })
 }
+
+test "a reset ends an earlier build's tokens, and keeps its listings" with scenarios {
+  with_earlier_store(each(false, true), () => {
+    listings = run("browse cy fresh=0s").stdout.cut('\n').1
+    expect run("clock reset 2027-01-07T12:00:00Z").exit_code == 0
+    expect run("browse cy ttl=1y").stdout.cut('\n')
+      == ("cy: snapshot 4, expires in 8760h0m0s", listings)
+    expect run("resume ann {ann_next}\nresume bo {bo_next}").stdout == """
+      line 1 refused: the token isn't one that this store gave out
+      line 2 refused: the token isn't one that this store gave out
+
+      """
+  })
+}

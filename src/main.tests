@@ -266,6 +266,7 @@ test "a missing script, a damaged store and lost output are each reported" with 
 table Job         | script: Str {
   edit_and_browse | "move 1 2027-04-01\nput 4 2027-03-03 Oslo Susanne\nbrowse bo fresh=0s"
   clean_up        | "clock 1970-01-01T00:10:00Z\nmove 2 2027-04-02\ncleanup"
+  reset           | "move 1 2027-04-03\nclock reset 1970-01-01T00:01:00Z\nmove 2 2027-04-03"
   look            | "get 1\nget 2"
 }
 
@@ -328,6 +329,20 @@ test "whatever fails in a cleanup that nobody asked for, old tokens work" with s
     check_all_or_nothing("db", input: flood(), reads: [open_two_snapshots()], ignored_files: [
       "db/head", "db/log.a", "db/log.b",
     ])
+  })
+}
+
+test "whatever fails, a reset is saved whole with its batch, or not at all" with scenarios {
+  set_time_limit(120s)
+  with_store(() => {
+    reads = [open_two_snapshots()]
+    expect run("wait 2m").exit_code == 0
+    check_all_or_nothing(
+      "--require-commit db",
+      input: "{Job.reset.script}\ncommit",
+      reads: reads,
+      ignored_files: ["db/head", "db/log.a", "db/log.b"],
+    )
   })
 }
 

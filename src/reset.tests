@@ -1,6 +1,7 @@
 // Runs `clock reset` in the real main, on a simulated machine.
 import tasks
 import server/scenarios { CommandResult, run_command }
+import ./backup { Backup }
 import ./main
 import ./printed { token_in }
 
@@ -132,5 +133,18 @@ test "a reset can reach either end of those years" with scenarios {
   with_store(() => {
     expect run("clock reset {time}").exit_code == 0
     expect run("status").stdout == "2 listings in 2 versions at {time}\n"
+  })
+}
+
+test "a backup from before a reset has its sessions, until it's reset too" with scenarios {
+  with_store(() => {
+    resume = "resume ann {token_in(run("browse ann size=1").stdout, "next")}"
+    page = run(resume)
+    backup = Backup.new()
+    expect run("clock reset 2027-01-07T12:00:00Z\n{resume}").exit_code == 1
+
+    backup.restore()
+    expect run(resume) == page
+    expect run("clock reset 2027-01-07T12:00:00Z\n{resume}").exit_code == 1
   })
 }

@@ -55,3 +55,11 @@ assert status.startswith(f"{LISTINGS:,} listings in {LISTINGS + len(moved):,} ve
 status = run(["wait 30d", "cleanup", "status"])[1]
 assert status.startswith(f"{LISTINGS:,} listings in {LISTINGS:,} versions"), status
 assert store_bytes() < loaded_bytes * 1.01, "cleanup didn't give the space back"
+
+# So does a reset, however long the snapshots had left.
+script = ["browse bo ttl=100y from=2030-01-01"]
+script += [f"move {number} {any_date()}" for number in moved]
+removed, status = run(script + ["clock reset 1970-01-01T00:00:00Z", "status"])[1:]
+assert removed == f"removed {len(moved):,} versions and 1 snapshot", removed
+assert status.startswith(f"{LISTINGS:,} listings in {LISTINGS:,} versions at 1970-01-01"), status
+assert store_bytes() < loaded_bytes * 1.01, "the reset didn't give the space back"
