@@ -116,6 +116,17 @@ page, and finding a command's token and the store's key, are only tested.
   runs unasked changes no page or listing. When that one runs, what it removes, and the counts that
   `cleanup` prints, are only tested.
 
+**Resetting the clock**
+- `clock reset TIME` works for any time from 1970 to the end of 9999, whatever the clock said. A reset
+  leaves no snapshots, and exactly the current versions. It changes no current listing.
+- No command opens a snapshot under a number that has been used.
+- A token from before a reset gets no page, whether or not it had expired, and whatever edits, visitors,
+  cleanups, restarts and further resets follow. That leaves out restoring a backup from before the
+  reset, which brings back its sessions.
+
+The time that `clock reset now` picks, the counts that a reset prints, and that it takes the old
+versions out of the files, are only tested.
+
 **Saving**
 - After a commit, the log's bytes rebuild the store, whether they were added to or rewritten. Replaying
   them always succeeds, and gives the same clock, versions and snapshots (src/contents.stet says what
@@ -132,7 +143,8 @@ rules.
 
 ## What's only tested
 - That the files hold what was committed: a batch survives whole or not at all through kills, power
-  cuts and disk failures, also in a cleanup that runs unasked, and runs take turns. These are simulated.
+  cuts and disk failures, also in a reset or a cleanup that runs unasked, and runs take turns. These are
+  simulated.
 - That an earlier build's files and tokens still work (src/earlier_build.tests).
 - That a visitor never misses an edit from an earlier run that's as old as their `fresh`.
 - That a restored backup never gives a token another snapshot's page, which rests on stamps not

@@ -53,6 +53,21 @@ test "a ticket works until the moment that it expires" {
   expect view(state, ticket) fails :expired
 }
 
+test "a reset doesn't bring back a ticket that has expired" {
+  (start, ticket) = five_tied()
+  var state = copy start
+  expire: List<Event> = [:change(:set_clock(ticket.expires)), each(Event.cleanup, Event.restart)]
+  same_again = snapshots.Snapshot {
+    revision: 1,
+    current_at: start.now,
+    expires: ticket.expires,
+    stamp: 7,
+  }
+
+  reset = Reset { time: start.now, then: [:restart, :change(:keep(same_again))] }
+  expect is_refused_after(edit state, ticket, expire, [reset]) and state.now < ticket.expires
+}
+
 test "a ticket that the store never promised to honor is refused" {
   (state, ticket) = five_tied()
   expect view(state, Ticket { ..ticket, snapshot: 2 }) fails :invalid

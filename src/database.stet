@@ -21,6 +21,7 @@ pub type Database {
   claim every pub method {
     if succeeds and (old self).is_savable() { @is_savable() }
   }
+  claim every pub method { @store.reuses_no_number(old @store) }
 
 // Whether a commit now would leave a journal that rebuilds this store.
 pub spec fn Database.is_savable(self) -> Bool {

@@ -28,6 +28,15 @@ pub fn run(command: Command, edit db: Database, edit visitors: Visitors) -> Text
 
   claim if command is :cleanup { succeeds and db.store.is_cleanup_of(old db.store) }
 
+  // A reset ends every session, and no command brings one back.
+  claim if command is :reset_clock(_) and succeeds { db.store.is_reset_of(old db.store) }
+  claim db.store.reuses_no_number(old db.store)
+
+  // However wrong the clock is, it can be put right.
+  claim if command is :reset_clock(some(moment)) {
+    succeeds == (Moment.epoch() <= moment <= last_moment)
+  }
+
   // No token expires early: the clock only moves when, and as far as, a command says.
   claim if succeeds {
     match command {

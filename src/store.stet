@@ -34,6 +34,9 @@ pub type Store {
   // Nothing that's done to a store, short of a reset, changes a visitor's pages.
   claim every pub method except [reset_clock] { @preserves(old self) }
 
+  // Nothing at all brings back a snapshot that has gone.
+  claim every pub method { @reuses_no_number(old self) }
+
 // When an edit was made, and the first revision that shows it. Only proofs keep these.
 pub data Edit { at: Moment, revision: Revision }
 
@@ -86,6 +89,21 @@ pub spec fn Store.preserves(self, earlier: Store) -> Bool {
         and every listing: Listing {
           @index.shows(revision, listing) == earlier.index.shows(revision, listing)
         }
+    }
+  }
+}
+
+// Whether a snapshot has this number, or may have had it.
+pub spec fn Store.has_used(self, number: Int) -> Bool {
+  number < @index.revision or @snapshots.has(number)
+}
+
+// Whether the numbers that an earlier state had used still count as used, and no new snapshot has
+// one.
+pub spec fn Store.reuses_no_number(self, earlier: Store) -> Bool {
+  every number: Int {
+    if earlier.has_used(number) {
+      @has_used(number) and (earlier.snapshots.has(number) or not @snapshots.has(number))
     }
   }
 }
@@ -247,10 +265,23 @@ pub fn Store.clean_up(edit self) {
   @index.keep_only(@snapshots.keys())
 }
 
+// Whether this has no snapshots, and exactly an earlier store's current versions.
+pub spec fn Store.is_reset_of(self, earlier: Store) -> Bool {
+  (every number: Int { not @snapshots.has(number) }) and every version: Version {
+    @index.holds(version) == (earlier.index.holds(version) and version.ended is none)
+  }
+}
+
 // Ends every snapshot, keeps just the current versions, and sets the clock to any time. No Change
 // does this, so it's saved as a cleanup is, by a new history.
 pub fn Store.reset_clock(edit self, time: Moment) {
   proved require Moment.epoch() <= time <= last_moment
+  claim @now == time and @is_reset_of(old self)
+
+  // It never changes the current listings.
+  claim every listing: Listing {
+    @index.shows(@index.revision, listing) == (old @index).shows(old @index.revision, listing)
+  }
 
   // No snapshot's number is used again, so no clock can bring its tokens back.
   if @snapshots.has(@index.revision) { @index.begin(@index.revision + 1) }

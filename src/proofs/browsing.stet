@@ -9,9 +9,11 @@ pub type Event = change(store.Change) | cleanup | restart
 fn let_happen(edit state: Store, edit saved: List<u8>, events: [Event]) {
   proved require state.is_saved_as(saved)
   claim succeeds and state.preserves(old state) and state.is_saved_as(saved)
+  claim state.reuses_no_number(old state)
 
   for event in events {
     invariant state.preserves(old state) and state.is_saved_as(saved)
+    invariant state.reuses_no_number(old state)
 
     spec (earlier, had_saved) = (state, saved)
     match event {
@@ -137,4 +139,32 @@ pub fn read_backward(edit state: Store, first: Ticket, between: [List<Event>]) -
 
 spec fn leads_to(ticket: Ticket?, wanted: Listing) -> Bool {
   ticket is some(held) and held.cursor.faces(wanted.position())
+}
+
+// A reset of the clock, and what happens from then until the next.
+pub data Reset { time: Moment, then: List<Event> } where Moment.epoch() <= time <= store.last_moment
+
+// Follows a ticket after some events, which may outlast it, and then one reset or more.
+pub fn is_refused_after(
+  edit state: Store,
+  ticket: Ticket,
+  first: [Event],
+  resets: [Reset],
+) -> Bool {
+  require is_backed(ticket, state), not resets.is_empty()
+  claim succeeds and result
+
+  var saved = state.history()
+  let_happen(edit state, edit saved, first)
+  for at, reset in resets {
+    invariant state.has_used(ticket.snapshot)
+    invariant at == 0 or not state.snapshots.has(ticket.snapshot)
+
+    state.reset_clock(reset.time)
+    saved = state.history()
+    let_happen(edit state, edit saved, reset.then)
+  }
+
+  _ = view(state, ticket) catch _ { return true }
+  false
 }
