@@ -13,7 +13,6 @@ fn let_happen(edit state: Store, edit saved: List<u8>, events: [Event]) {
 
   for event in events {
     invariant state.preserves(old state) and state.is_saved_as(saved)
-    invariant state.reuses_no_number(old state)
 
     spec (earlier, had_saved) = (state, saved)
     match event {

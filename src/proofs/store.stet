@@ -192,13 +192,5 @@ pub proof fn same_store_same_snapshot(earlier: Store, later: Store, terms: Terms
   prove every entry in later.snapshots.entries() { earlier.snapshots.get(entry.key) == entry.value }
   prove every entry in earlier.snapshots.entries() { later.snapshots.get(entry.key) == entry.value }
 
-  if later.snapshots.last() is some(newest) {
-    prove earlier.snapshots.get(newest.key) == newest.value
-  }
-
-  if earlier.snapshots.last() is some(newest) {
-    prove later.snapshots.get(newest.key) == newest.value
-  }
-
   prove later.snapshots.last()?.value == earlier.snapshots.last()?.value
 }
