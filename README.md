@@ -117,8 +117,8 @@ page, and finding a command's token and the store's key, are only tested.
   `cleanup` prints, are only tested.
 
 **Resetting the clock**
-- `clock reset TIME` works for any time from 1970 to the end of 9999, whatever the clock said. A reset
-  leaves no snapshots, and exactly the current versions. It changes no current listing.
+- `clock reset TIME` works for any time from 1970 to 9999-12-31T23:59:59Z, whatever the clock said.
+  A reset leaves no snapshots, and exactly the current versions. It changes no current listing.
 - No command opens a snapshot under a number that has been used.
 - A token from before a reset gets no page, whether or not it had expired, and whatever edits, visitors,
   cleanups, restarts and further resets follow. That leaves out restoring a backup from before the
@@ -134,7 +134,7 @@ versions out of the files, are only tested.
 - A batch runs as many commands as it has, and then commits, before any answer is printed. Unless it
   ends with `commit`, it closes the store first too. Only opening a store and committing write files.
 - With `--require-commit`, a batch that has commands only runs if it was read as ending with `commit`
-  or `restart`. Reading it is only tested, on scripts that are cut off at any byte.
+  or `restart`. Reading the option and the script is only tested, on scripts cut off at any byte.
 - A write adds its bytes, syncs them, and then saves a head with the log's new size and checksum.
 
 These stop at the calls to the disk, and that a head is saved durably is only tested. They take it
