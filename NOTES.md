@@ -1,9 +1,7 @@
 # Notes
 
 ## Open questions
-- **Should a reset outlast a restore?** It doesn't. A backup from before a reset has its old clock and
-  snapshots, so restoring it brings their tokens back, with the pages that they had. To end them, reset
-  again after the restore. Anything more would need a record that's kept outside the store.
+None.
 
 ## Rules that must always hold
 1. When I page to the end, I get each matching listing in my snapshot exactly once, in order, even
@@ -17,7 +15,14 @@
 7. A new build opens my store, and follows the tokens that an earlier build gave me.
 8. With `--require-commit`, wherever my input is cut off, the store holds just what my finished
    batches did.
-9. A token from before a reset never gives a page again, and a reset never changes a current listing.
+9. A token from before a reset never gives a page again, unless a backup from before that reset is
+   restored, which may bring back its sessions. A reset never changes a current listing.
+10. The matches in my snapshot, with the lines of `changes` applied, are exactly the current matches,
+    and no line is needless.
+11. After a refresh, nothing slips behind me untold. Every difference before my place is reported, and
+    paging to the end gives each match from my place on exactly once, in order.
+12. A refresh, mine or anyone's, never changes what an earlier token shows, or when it expires.
+13. My bookmark gives the same page, with the same ways forward and back, until its session ends.
 
 ## Other rules
 - All of a session's tokens expire at one time, which is fixed when it starts. Paging doesn't extend it.
@@ -33,7 +38,12 @@
   clock is past its time.
 - A city, an artist or a visitor's name can't be blank or hold control characters, and a visitor's
   can't hold `=`. On a page, each is quoted as in a shell unless it's one plain ASCII word.
-- A refused command changes nothing, so that visitor's `next` and `prev` stay as they were.
+- A refused command changes nothing, so that visitor's latest page stays as it was.
+- A visitor's latest page lasts through `commit` and `restart`. If another store has taken this one's
+  place by then, `changes`, `refresh` and `bookmark` are refused as that page's tokens are.
+- When a refresh finds no match from the place on, and shows the last matches, its report still goes by
+  the old place. So it can name listings that are on the new page.
+- Every count from 1,000 up is written with commas, as in `ann: 1,200 changes since snapshot 1`.
 - A mistake ends a run at once. With `--require-commit`, its message also says that no `commit` came
   before it, since the line may have been cut short. A line that isn't UTF-8 is a mistake, even if it's
   a comment that was cut in the middle of a character.
@@ -46,3 +56,4 @@
   snapshots for long enough, and refuses the rest.
 - Once a snapshot has been opened with a stamp, a build from before there were stamps refuses the
   store as damaged, and leaves it as it is.
+- A build from before `refresh` refuses a refreshed page's bookmark, unless the place was at the start.
