@@ -36,6 +36,7 @@ A line has one command. Words are quoted as in a shell, and `#` begins a comment
 | `browse VISITOR [OPTION=VALUE ...]` | Starts a session, and prints its first page, by date and then id |
 | `next VISITOR`, `prev VISITOR` | Follows a token on that visitor's latest page in this run |
 | `resume VISITOR TOKEN` | Follows any token, such as one from an earlier run |
+| `bookmark VISITOR` | Prints `bookmark TOKEN`, a token for that visitor's latest page itself |
 | `wait DURATION`, `clock TIME`, `clock now` | Moves the store's clock forward |
 | `clock reset TIME`, `clock reset now` | Sets it to any time from 1970 on, and ends every session |
 | `cleanup` | Drops expired snapshots and unseen versions, from the files too |

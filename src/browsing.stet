@@ -35,6 +35,12 @@ pub fn is_backed(ticket: Ticket, store: Store) -> Bool {
     and ticket.expires <= kept.expires
 }
 
+// Fails if the ticket's session has ended.
+pub fn check(store: Store, ticket: Ticket) {
+  if store.now >= ticket.expires { fail Refusal.expired }
+  if not is_backed(ticket, store) { fail Refusal.invalid }
+}
+
 pub fn view(store: Store, ticket: Ticket) -> View {
   claim if store.now >= ticket.expires {
     fails Refusal.expired
@@ -77,8 +83,7 @@ pub fn view(store: Store, ticket: Ticket) -> View {
       and (result.next is not some(next) or next == Ticket { ..ticket, cursor: next.cursor })
   }
 
-  if store.now >= ticket.expires { fail Refusal.expired }
-  if not is_backed(ticket, store) { fail Refusal.invalid }
+  check(store, ticket)
   ticket.view_of(store.index.page(ticket.snapshot, ticket.filter, ticket.cursor, ticket.size))
 }
 

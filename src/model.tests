@@ -25,6 +25,7 @@ type Step =
   | next(Visitor)
   | prev(Visitor)
   | resume(Visitor, tokens_back: u8)  // This follows any token that an earlier run printed.
+  | bookmark(Visitor)
   | wait
   | mistype_year
   | reset(seconds_back: Shift)
@@ -148,11 +149,32 @@ fn Model.browse(edit self, visitor: Visitor, search: Search) {
   })
 }
 
-fn Model.show(edit self, visitor: Visitor, take session: Session) {
-  if @db.now >= session.expires { return @refuse("the token has expired") }
+// Returns the number of a session's snapshot, or refuses the command if the session has ended.
+fn Model.admit(edit self, session: Session) -> Int? {
+  if @db.now >= session.expires {
+    @refuse("the token has expired")
+    return none
+  }
+
   number = @db.snapshots.first_where(
     kept => kept.serial == session.snapshot_serial and session.expires <= kept.expires
-  )?.number else return @refuse("the token isn't one that this store gave out")
+  )?.number
+  if number is none { @refuse("the token isn't one that this store gave out") }
+  number
+}
+
+// Returns a visitor's latest page and its snapshot's number, or refuses the command.
+fn Model.latest(edit self, visitor: Visitor) -> (Session, Int)? {
+  session = @sessions.get(visitor) else {
+    @refuse("{visitor.name} has no page")
+    return none
+  }
+
+  (session, try @admit(session))
+}
+
+fn Model.show(edit self, visitor: Visitor, take session: Session) {
+  number = @admit(session) else return
   @output.add("{visitor.name}: snapshot {number}, expires in {session.expires - @db.now}s\n")
   for row in session.rows[session.offset..].first_items(session.size) {
     @output.add("  {row.line()}\n")
@@ -267,6 +289,12 @@ fn Model.take_step(edit self, step: Step) {
       @script.push("resume {visitor.name} {@tokens[at]}")
       @show(visitor, @offered[at])
     }
+    :bookmark(visitor) => {
+      @script.push("bookmark {visitor.name}")
+      (session, _) = @latest(visitor) else return
+      @offered.push(session)
+      @output.add("bookmark\n")
+    }
     :wait => {
       @script.push("wait 1s")
       @db.now += 1
@@ -342,7 +370,7 @@ test "a long, busy script gives the model's output" with scenarios {
     visitor = Visitor.all[rng.below(2)]
     id = rng.below(5)
     few = rng.below(3)
-    match rng.below(33) {
+    match rng.below(35) {
       0..=1 => Step.put(id, few, City.all[rng.below(2)], Artist.all[rng.below(2)])
       2..=4 => :move(id, few)
       5 => :delete(id)
@@ -367,6 +395,7 @@ test "a long, busy script gives the model's output" with scenarios {
       28 => :back_up
       29 => :restore
       30 => if few == 0 { :mistype_year } else { :reset(rng.below(12) - 2) }
+      31..=32 => :bookmark(visitor)
       else => :end_run(few == 0)
     }
   })

@@ -2,18 +2,26 @@
 import clock { random_id }
 import shlex
 import time
-import ./browsing { Ticket }
+import ./browsing { Refusal, Ticket }
 import ./database { Database }
 import ./listing { Id, Listing, Name }
 import ./script { Command, Direction, Search }
 import ./store { last_moment }
-import ./token
+import ./token { Secret }
 
 // A command that can't be carried out. It has changed nothing.
 pub data Refused { reason: Text }
 
-// The tokens on each named visitor's latest page. They belong to the script, and not to the store.
-pub type Visitors { tokens: Map<(Text, Direction), Text> = Map() }
+// What's remembered of a page that a visitor was shown.
+type LatestPage {
+  ticket: Ticket,
+  secret: Secret,  // Its store's, since a restart may find another store in the folder.
+  previous: Text?,
+  next: Text?,
+}
+
+// Each named visitor's latest page. These belong to the script, and not to the store.
+pub type Visitors { pages: Map<Text, LatestPage> = Map() }
 
 pub fn Visitors.new() -> Visitors { Visitors {} }
 
@@ -76,6 +84,7 @@ pub fn run(command: Command, edit db: Database, edit visitors: Visitors) -> Text
     :browse(name, search) => return visitors.show(name, start_session(edit db, search), db)
     :turn(name, direction) => return visitors.follow(name, visitors.token(name, direction), db)
     :resume(name, text) => return visitors.follow(name, text, db)
+    :bookmark(name) => return bookmark_line(visitors.live_page(name, db))
     :wait(duration) => set_clock(edit db, db.store.now + duration)
     :set_clock(moment) => set_clock(edit db, moment)
     :read_system_clock => set_clock(edit db, Clock.now())
@@ -146,7 +155,20 @@ fn start_session(edit db: Database, search: Search) -> Ticket {
 }
 
 fn Visitors.token(self, name: Name, direction: Direction) -> Text {
-  @tokens.get((name, direction)) else fail Refused { reason: "{name} has no {direction.name} page" }
+  text = match direction {
+    :previous => @pages.get(name)?.previous
+    :next => @pages.get(name)?.next
+  }
+
+  text else fail Refused { reason: "{name} has no {direction.name} page" }
+}
+
+// Returns a visitor's latest page, or refuses it just as its tokens would be.
+fn Visitors.live_page(self, name: Name, db: Database) -> LatestPage {
+  page = @pages.get(name) else fail Refused { reason: "{name} has no page" }
+  if page.secret != db.secret() { fail Refused { reason: Refusal.invalid.message } }
+  browsing.check(db.store, page.ticket) catch refusal { fail Refused { reason: refusal.message } }
+  page
 }
 
 fn Visitors.follow(edit self, name: Name, text: Str, db: Database) -> Text {
@@ -158,21 +180,15 @@ fn Visitors.show(edit self, name: Name, ticket: Ticket, db: Database) -> Text {
   view = browsing.view(db.store, ticket) catch refusal { fail Refused { reason: refusal.message } }
   var answer = "{shlex.quote(name)}: {snapshot_line(ticket.snapshot, ticket.expires, db.store.now)}"
   for listing in view.listings { answer.add("  {listing_line(listing)}") }
-  for (direction, label, neighbor) in [
-    (Direction.previous, "prev", view.previous),
-    (Direction.next, "next", view.next),
-  ] {
-    if neighbor is some(offered) {
-      text = token.write(offered, db.secret())
-      answer.add("  {label} {text}\n")
-      @tokens[(name, direction)] = text
-    } else {
-      _ = @tokens.swap_remove((name, direction))
-    }
-  }
-
+  previous = view.previous.map(offered => token.write(offered, db.secret()))
+  next = view.next.map(offered => token.write(offered, db.secret()))
+  if previous is some(text) { answer.add("  prev {text}\n") }
+  if next is some(text) { answer.add("  next {text}\n") }
+  @pages[name] = LatestPage { ticket, secret: db.secret(), previous, next }
   answer
 }
+
+fn bookmark_line(page: LatestPage) -> Text { "bookmark {token.write(page.ticket, page.secret)}\n" }
 
 // These are the operands that `put` takes.
 fn listing_line(listing: Listing) -> Text {

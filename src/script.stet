@@ -19,6 +19,7 @@ pub type Command =
   | browse(visitor: Name, search: Search)
   | turn(visitor: Name, direction: Direction)
   | resume(visitor: Name, token: Text)
+  | bookmark(visitor: Name)
   | wait(Duration)
   | set_clock(Moment)
   | read_system_clock
@@ -40,6 +41,7 @@ table Verb | operands: Str {
   next     | " VISITOR"
   prev     | " VISITOR"
   resume   | " VISITOR TOKEN"
+  bookmark | " VISITOR"
   wait     | " DURATION"
   clock    | " TIME, or clock now, or clock reset TIME, or clock reset now"
   cleanup  | ""
@@ -69,6 +71,7 @@ pub fn parse(line: [u8]) -> Line {
     (:next, [visitor]) => :turn(parse_visitor(visitor), :next)
     (:prev, [visitor]) => :turn(parse_visitor(visitor), :previous)
     (:resume, [visitor, token]) => :resume(parse_visitor(visitor), token)
+    (:bookmark, [visitor]) => :bookmark(parse_visitor(visitor))
     (:wait, [duration]) => :wait(parse_duration(duration))
     (:clock, ["now"]) => :read_system_clock
     (:clock, [moment]) => :set_clock(parse_moment(moment))
