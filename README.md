@@ -37,6 +37,7 @@ A line has one command. Words are quoted as in a shell, and `#` begins a comment
 | `next VISITOR`, `prev VISITOR` | Follows a token on that visitor's latest page in this run |
 | `resume VISITOR TOKEN` | Follows any token, such as one from an earlier run |
 | `bookmark VISITOR` | Prints `bookmark TOKEN`, a token for that visitor's latest page itself |
+| `changes VISITOR` | Lists how the current matches differ from those in that page's snapshot |
 | `wait DURATION`, `clock TIME`, `clock now` | Moves the store's clock forward |
 | `clock reset TIME`, `clock reset now` | Sets it to any time from 1970 on, and ends every session |
 | `cleanup` | Drops expired snapshots and unseen versions, from the files too |
@@ -51,6 +52,10 @@ A line has one command. Words are quoted as in a shell, and `#` begins a comment
 | `from`, `to` | any | The first and last dates |
 | `fresh` | 30s | Join the newest snapshot if it was current less than this long ago. With 0s, see every edit |
 | `ttl` | 15m | How long the session's tokens work |
+
+**`changes` covers the visitor's whole search,** and alters nothing. It prints a count, and then a line
+for each listing that's `added`, `removed` or `changed`, by date and then id. One that has left the
+search counts as removed, and one that's been put back as it was has no line.
 
 **Time only passes when a script says so.** The clock starts in 1970 and is saved with the store. For
 real time, begin each batch with `clock now`.

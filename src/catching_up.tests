@@ -1,5 +1,6 @@
 // Runs the commands that act on a visitor's latest page in the real main, on a simulated machine.
 import server/scenarios { CommandResult, becomes_true, run_command, start_command }
+import ./backup { Backup }
 import ./main
 import ./printed { token_in }
 
@@ -16,7 +17,7 @@ fn with_six(scene: fn()) {
   })
 }
 
-const verbs = ["bookmark"]
+const verbs = ["bookmark", "changes"]
 
 test "a bookmark gives the same page and tokens in a later run, until it expires" with scenarios {
   (opening, last) = each(
@@ -66,5 +67,25 @@ test "so is a page from a store that another has replaced during a restart" with
     expect front_end.wait_for_exit(1m) == 1
     refusal = "refused: the token isn't one that this store gave out"
     expect front_end.stdout().ends_with("line 3 {refusal}\nline 4 {refusal}\n")
+  })
+}
+
+test "`changes` covers the whole search, and alters neither the files nor the page" with scenarios {
+  with_six(() => {
+    resume = "resume 'ann b' {token_in(run("browse ann size=2").stdout, "next")}"
+    edits = "delete 1\nmove 6 2027-02-01\nput 0 2027-03-01 Oslo 'The Owls'\nput 3 2027-03-03 Oslo A"
+    expect run(edits).exit_code == 0
+    files = Backup.new()
+    report = """
+      'ann b': 3 changes since snapshot 1
+        changed 6 2027-02-01 Oslo A was 2027-03-06 Oslo A
+        added 0 2027-03-01 Oslo 'The Owls'
+        removed 1 2027-03-01 Oslo A
+
+      """
+    pages = run("{resume}\ncommit\nnext 'ann b'").stdout
+    expect run("{resume}\nchanges 'ann b'\nnext 'ann b'").stdout
+      == pages.replace("committed\n", report)
+    expect Backup.new() == files
   })
 }

@@ -65,3 +65,31 @@ test "the smallest and largest ids are paged like any others" {
   expect ids(index.page(1, Filter {}, :after((march(1), top)), 1)) == [0]
   expect ids(index.page(1, Filter {}, :before((march(2), 0)), 1)) == [top]
 }
+
+test "only the net difference in a search's matches counts" {
+  var index = Index.new()
+  for id in 1..=4 { index.put(concert(id, 10)) }
+  index.put(concert(5, 10, "Bergen"))
+  index.begin(2)
+  index.delete(1)
+  index.put(concert(6, 10))
+  index.begin(3)
+  index.delete(6)
+  for listing in [
+    concert(1, 10),
+    concert(2, 21),
+    concert(3, 10, "Bergen"),
+    concert(4, 9),
+    concert(5, 10),
+  ] {
+    index.put(listing)
+  }
+
+  expect index.differences(1, 3, Filter { city: "Oslo", to: march(20) }) == [
+    :changed(concert(4, 9), concert(4, 10)),
+    :removed(concert(2, 10)),
+    :removed(concert(3, 10)),
+    :added(concert(5, 10)),
+  ]
+  expect index.differences(2, 2, Filter {}).is_empty()
+}

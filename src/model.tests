@@ -26,6 +26,7 @@ type Step =
   | prev(Visitor)
   | resume(Visitor, tokens_back: u8)  // This follows any token that an earlier run printed.
   | bookmark(Visitor)
+  | changes(Visitor)
   | wait
   | mistype_year
   | reset(seconds_back: Shift)
@@ -51,7 +52,14 @@ data Snapshot {
   first_missed_edit_at: Int? = none,
 }
 
-data Session { snapshot_serial: Int, rows: List<Row>, size: Int, offset: Int, expires: Int }
+data Session {
+  snapshot_serial: Int,
+  search: Search,
+  rows: List<Row>,
+  size: Int,
+  offset: Int,
+  expires: Int,
+}
 
 // What the store's files hold, and so what a restore takes back.
 data Saved {
@@ -81,6 +89,36 @@ const mistyped_seconds = 180 * 365 * 24 * 60 * 60
 fn date(day: Int) -> Text { "2027-03-0{day + 1}" }
 
 fn Row.line(self) -> Text { "{@id} {date(@day)} {@city.name} {@artist.name}" }
+
+fn Search.matches_in(self, rows: [Row]) -> List<Row> {
+  rows
+    .filter(
+      row => (@city else row.city) == row.city
+        and (@artist else row.artist) == row.artist
+        and (@from else 0) <= row.day <= (@to else 2)
+    )
+    .sorted_by(row => (row.day, row.id))
+}
+
+// A line of a report, and the one or two rows that it names.
+data Change { rows: List<Row>, line: Text }
+
+fn changes_between(earlier: [Row], later: [Row]) -> List<Change> {
+  var changes = List<Change>()
+  for id in 0..=4 {
+    changes.push(match (earlier.filter(row => row.id == id), later.filter(row => row.id == id)) {
+      ([], [now]) => Change { rows: [now], line: "added {now.line()}" }
+      ([was], []) => Change { rows: [was], line: "removed {was.line()}" }
+      ([was], [now]) if was.line() != now.line() => Change {
+        rows: [now, was],
+        line: "changed {now.line()} was {date(was.day)} {was.city.name} {was.artist.name}",
+      }
+      else => continue
+    })
+  }
+
+  changes.sorted_by(change => (change.rows[0].day, change.rows[0].id))
+}
 
 fn Model.refuse(edit self, reason: Str) { @output.add("line {@script.size} refused: {reason}\n") }
 
@@ -133,16 +171,10 @@ fn Model.browse(edit self, visitor: Visitor, search: Search) {
   // Whatever the rule for joining, nobody misses an edit as old as their limit, from any run.
   if joined.first_missed_edit_at is some(made) { expect @db.now - made < search.fresh }
 
-  rows = joined.rows
-    .filter(
-      row => (search.city else row.city) == row.city
-        and (search.artist else row.artist) == row.artist
-        and (search.from else 0) <= row.day <= (search.to else 2)
-    )
-    .sorted_by(row => (row.day, row.id))
   @show(visitor, Session {
     snapshot_serial: joined.serial,
-    rows,
+    search,
+    rows: search.matches_in(joined.rows),
     size: search.size + 1,
     offset: 0,
     expires: @db.now + ttl,
@@ -197,6 +229,12 @@ fn Model.turn(edit self, visitor: Visitor, pages: Int, direction: Str) {
   session = @sessions.get(visitor)?.turned(pages)
     else return @refuse("{visitor.name} has no {direction} page")
   @show(visitor, session)
+}
+
+fn Model.report(edit self, visitor: Visitor, changes: [Change], noun: Str, number: Int) {
+  plural = if changes.size == 1 { "" } else { "s" }
+  @output.add("{visitor.name}: {changes.size} {noun}{plural} since snapshot {number}\n")
+  for change in changes { @output.add("  {change.line}\n") }
 }
 
 fn Model.version_count(self) -> Int {
@@ -295,6 +333,12 @@ fn Model.take_step(edit self, step: Step) {
       @offered.push(session)
       @output.add("bookmark\n")
     }
+    :changes(visitor) => {
+      @script.push("changes {visitor.name}")
+      (session, number) = @latest(visitor) else return
+      changes = changes_between(session.rows, session.search.matches_in(@db.rows))
+      @report(visitor, changes, "change", number)
+    }
     :wait => {
       @script.push("wait 1s")
       @db.now += 1
@@ -370,7 +414,7 @@ test "a long, busy script gives the model's output" with scenarios {
     visitor = Visitor.all[rng.below(2)]
     id = rng.below(5)
     few = rng.below(3)
-    match rng.below(35) {
+    match rng.below(38) {
       0..=1 => Step.put(id, few, City.all[rng.below(2)], Artist.all[rng.below(2)])
       2..=4 => :move(id, few)
       5 => :delete(id)
@@ -396,6 +440,7 @@ test "a long, busy script gives the model's output" with scenarios {
       29 => :restore
       30 => if few == 0 { :mistype_year } else { :reset(rng.below(12) - 2) }
       31..=32 => :bookmark(visitor)
+      33..=35 => :changes(visitor)
       else => :end_run(few == 0)
     }
   })

@@ -4,6 +4,7 @@ import shlex
 import time
 import ./browsing { Refusal, Ticket }
 import ./database { Database }
+import ./index { Difference }
 import ./listing { Id, Listing, Name }
 import ./script { Command, Direction, Search }
 import ./store { last_moment }
@@ -80,11 +81,12 @@ pub fn run(command: Command, edit db: Database, edit visitors: Visitors) -> Text
     :put(listing) => db.apply(:put(listing))
     :move(id, date) => db.apply(:put(Listing { ..find(db, id), date }))
     :delete(id) => db.apply(:delete(find(db, id).id))
-    :get(id) => return listing_line(find(db, id))
+    :get(id) => return "{listing_text(find(db, id))}\n"
     :browse(name, search) => return visitors.show(name, start_session(edit db, search), db)
     :turn(name, direction) => return visitors.follow(name, visitors.token(name, direction), db)
     :resume(name, text) => return visitors.follow(name, text, db)
     :bookmark(name) => return bookmark_line(visitors.live_page(name, db))
+    :changes(name) => return visitors.changes(name, db)
     :wait(duration) => set_clock(edit db, db.store.now + duration)
     :set_clock(moment) => set_clock(edit db, moment)
     :read_system_clock => set_clock(edit db, Clock.now())
@@ -179,7 +181,7 @@ fn Visitors.follow(edit self, name: Name, text: Str, db: Database) -> Text {
 fn Visitors.show(edit self, name: Name, ticket: Ticket, db: Database) -> Text {
   view = browsing.view(db.store, ticket) catch refusal { fail Refused { reason: refusal.message } }
   var answer = "{shlex.quote(name)}: {snapshot_line(ticket.snapshot, ticket.expires, db.store.now)}"
-  for listing in view.listings { answer.add("  {listing_line(listing)}") }
+  for listing in view.listings { answer.add("  {listing_text(listing)}\n") }
   previous = view.previous.map(offered => token.write(offered, db.secret()))
   next = view.next.map(offered => token.write(offered, db.secret()))
   if previous is some(text) { answer.add("  prev {text}\n") }
@@ -188,11 +190,33 @@ fn Visitors.show(edit self, name: Name, ticket: Ticket, db: Database) -> Text {
   answer
 }
 
+fn Visitors.changes(self, name: Name, db: Database) -> Text {
+  ticket = @live_page(name, db).ticket
+  found = db.store.index.differences(ticket.snapshot, db.store.index.revision, ticket.filter)
+  report_differences(name, found, "change", ticket.snapshot)
+}
+
+fn report_differences(name: Name, differences: [Difference], noun: Str, since: Int) -> Text {
+  count = differences.size.with_noun(noun, "{noun}s")
+  var answer = "{shlex.quote(name)}: {count} since snapshot {since}\n"
+  for difference in differences {
+    answer.add(match difference {
+      :added(now) => "  added {listing_text(now)}\n"
+      :removed(was) => "  removed {listing_text(was)}\n"
+      :changed(now, was) => "  changed {listing_text(now)} was {details(was)}\n"
+    })
+  }
+
+  answer
+}
+
 fn bookmark_line(page: LatestPage) -> Text { "bookmark {token.write(page.ticket, page.secret)}\n" }
 
 // These are the operands that `put` takes.
-fn listing_line(listing: Listing) -> Text {
-  "{listing.id} {listing.date} {shlex.quote(listing.city)} {shlex.quote(listing.artist)}\n"
+fn listing_text(listing: Listing) -> Text { "{listing.id} {details(listing)}" }
+
+fn details(listing: Listing) -> Text {
+  "{listing.date} {shlex.quote(listing.city)} {shlex.quote(listing.artist)}"
 }
 
 fn snapshot_line(number: Int, expires: Moment, now: Moment) -> Text {

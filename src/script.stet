@@ -20,6 +20,7 @@ pub type Command =
   | turn(visitor: Name, direction: Direction)
   | resume(visitor: Name, token: Text)
   | bookmark(visitor: Name)
+  | changes(visitor: Name)
   | wait(Duration)
   | set_clock(Moment)
   | read_system_clock
@@ -42,6 +43,7 @@ table Verb | operands: Str {
   prev     | " VISITOR"
   resume   | " VISITOR TOKEN"
   bookmark | " VISITOR"
+  changes  | " VISITOR"
   wait     | " DURATION"
   clock    | " TIME, or clock now, or clock reset TIME, or clock reset now"
   cleanup  | ""
@@ -72,6 +74,7 @@ pub fn parse(line: [u8]) -> Line {
     (:prev, [visitor]) => :turn(parse_visitor(visitor), :previous)
     (:resume, [visitor, token]) => :resume(parse_visitor(visitor), token)
     (:bookmark, [visitor]) => :bookmark(parse_visitor(visitor))
+    (:changes, [visitor]) => :changes(parse_visitor(visitor))
     (:wait, [duration]) => :wait(parse_duration(duration))
     (:clock, ["now"]) => :read_system_clock
     (:clock, [moment]) => :set_clock(parse_moment(moment))
