@@ -3,7 +3,7 @@ part proofs/browsing
 
 import bytes { Bytes }
 import ./database
-import ./index { Cursor, Page, PageSize, Revision }
+import ./index { Cursor, Index, PageSize, Revision }
 import ./listing { Filter, Listing }
 import ./snapshots { Stamp }
 import ./store { Store }
@@ -48,11 +48,7 @@ pub fn view(store: Store, ticket: Ticket) -> View {
     succeeds == is_backed(ticket, store)
   }
 
-  claim if succeeds {
-    result == ticket.view_of(
-      store.index.page(ticket.snapshot, ticket.filter, ticket.cursor, ticket.size)
-    )
-  }
+  claim if succeeds { result == ticket.view_in(store.index) }
 
   // No other snapshot answers for the ticket's, even if it has the same number.
   claim if succeeds { store.snapshots.get(ticket.snapshot)?.stamp == ticket.stamp }
@@ -84,25 +80,36 @@ pub fn view(store: Store, ticket: Ticket) -> View {
   }
 
   check(store, ticket)
-  ticket.view_of(store.index.page(ticket.snapshot, ticket.filter, ticket.cursor, ticket.size))
+  ticket.view_in(store.index)
 }
 
-// A snapshot never changes, so the page that a visitor came from is known to be still there.
-fn Ticket.view_of(self, take page: Page) -> View {
-  (has_previous, has_next) = match @cursor {
-    :start => (false, page.has_more)
-    :after(_) => (true, page.has_more)
-    :before(_) => (page.has_more, true)
+// A snapshot never changes, so the page that a visitor came from is known to be still there. But a
+// refresh brings a place from another snapshot, which may have no match on either side.
+fn Ticket.view_in(self, source: Index) -> View {
+  page = source.page(@snapshot, @filter, @cursor, @size)
+  match @cursor {
+    :start => @view_of(page.listings, has_previous: false, has_next: page.has_more)
+    :after(_) => @view_of(page.listings, has_previous: true, has_next: page.has_more)
+    :before(_) => @view_of(page.listings, has_previous: page.has_more, has_next: true)
+    :at_or_after(place) => if page.listings.is_empty() {
+      last = source.page(@snapshot, @filter, :before(place), @size)
+      @view_of(last.listings, has_previous: last.has_more, has_next: false)
+    } else {
+      behind = source.page(@snapshot, @filter, :before(place), 1).listings
+      @view_of(page.listings, has_previous: not behind.is_empty(), has_next: page.has_more)
+    }
   }
+}
 
+fn Ticket.view_of(self, take listings: List<Listing>, has_previous: Bool, has_next: Bool) -> View {
   var previous: Ticket? = none, next: Ticket? = none
-  if has_previous and page.listings.first() is some(first) {
+  if has_previous and listings.first() is some(first) {
     previous = Ticket { ..self, cursor: :before(first.position()) }
   }
 
-  if has_next and page.listings.last() is some(last) {
+  if has_next and listings.last() is some(last) {
     next = Ticket { ..self, cursor: :after(last.position()) }
   }
 
-  View { listings: page.listings, previous, next }
+  View { listings, previous, next }
 }

@@ -77,6 +77,24 @@ test "a ticket that the store never promised to honor is refused" {
 
 test "a search with no matches has one empty page" {
   (state, ticket) = five_tied()
-  expect view(state, Ticket { ..ticket, filter: Filter { from: march(11) } })
+  cursor = each(Cursor.start, Cursor.at_or_after((march(11), 3)))
+  expect view(state, Ticket { ..ticket, cursor, filter: Filter { from: march(11) } })
     == View { listings: [], previous: none, next: none }
+}
+
+test "a page from a place has a ticket for just the sides that have a match" {
+  (state, ticket) = five_tied()
+  (day, id, size, expected, has_previous, has_next) = each(
+    (9, 7, 2, "[1, 2]", false, true),
+    (10, 1, 2, "[1, 2]", false, true),
+    (10, 2, 2, "[2, 3]", true, true),
+    (10, 4, 2, "[4, 5]", true, false),
+    (10, 5, 2, "[5]", true, false),
+    (10, Int.max_value(), 2, "[4, 5]", true, false),
+    (11, 0, 5, "[1, 2, 3, 4, 5]", false, false),
+    (11, 0, Int.max_value(), "[1, 2, 3, 4, 5]", false, false),
+  )
+  page = view(state, Ticket { ..ticket, size, cursor: :at_or_after((march(day), id)) })
+  expect "{ids(page.listings)}" == expected
+  expect (page.previous is not none, page.next is not none) == (has_previous, has_next)
 }

@@ -4,7 +4,7 @@ part of index
 pub type PageSize = Int where it >= 1
 
 // Where a page is. It names a position and not an offset, so any page is one search away.
-pub type Cursor = start | after(Position) | before(Position)
+pub type Cursor = start | after(Position) | before(Position) | at_or_after(Position)
 
 pub data Page {
   listings: List<Listing>,  // These are in ascending order, whichever way the cursor points.
@@ -17,6 +17,7 @@ pub spec fn Cursor.faces(self, position: Position) -> Bool {
     :start => true
     :after(edge) => edge < position
     :before(edge) => position < edge
+    :at_or_after(edge) => edge <= position
   }
 }
 
@@ -103,6 +104,7 @@ fn Index.walk_from(self, cursor: Cursor, filter: Filter) -> sorted.Iter<Key, Ver
     :start => dated
     :after((date, id)) => dated.greater_than((date, id, Int.max_value()))
     :before((date, id)) => dated.less_than((date, id, 0)).descending()
+    :at_or_after((date, id)) => dated.at_least((date, id, 0))
   }
 
   proof follows_its_direction(walk)
