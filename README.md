@@ -38,6 +38,7 @@ A line has one command. Words are quoted as in a shell, and `#` begins a comment
 | `resume VISITOR TOKEN` | Follows any token, such as one from an earlier run |
 | `bookmark VISITOR` | Prints `bookmark TOKEN`, a token for that visitor's latest page itself |
 | `changes VISITOR` | Lists how the current matches differ from those in that page's snapshot |
+| `refresh VISITOR [fresh=0s] [ttl=15m]` | Starts a new session with the same search and page size, at that page's place |
 | `wait DURATION`, `clock TIME`, `clock now` | Moves the store's clock forward |
 | `clock reset TIME`, `clock reset now` | Sets it to any time from 1970 on, and ends every session |
 | `cleanup` | Drops expired snapshots and unseen versions, from the files too |
@@ -56,6 +57,16 @@ A line has one command. Words are quoted as in a shell, and `#` begins a comment
 **`changes` covers the visitor's whole search,** and alters nothing. It prints a count, and then a line
 for each listing that's `added`, `removed` or `changed`, by date and then id. One that has left the
 search counts as removed, and one that's been put back as it was has no line.
+
+**`refresh` keeps the visitor's place,** which is the date and id of the first listing on their latest
+page, or the very start if that page has no `prev`. It picks a snapshot as `browse` does, and lists the
+differences from the old one whose old or new match lies before the place. Then it prints the page from
+the place on, or the last matches if there are none from there. Paging backward from it may end in a
+short page. The old session's tokens work until they expire.
+
+**`bookmark` lets a later run come back** to any page, even one with no `prev` or `next`. `resume` with
+it gives the same page, and no report. All three commands are refused if the visitor has no page in
+this run, or if that page's session has expired or was reset.
 
 **Time only passes when a script says so.** The clock starts in 1970 and is saved with the store. For
 real time, begin each batch with `clock now`.

@@ -2,7 +2,7 @@
 import server/scenarios { CommandResult, becomes_true, run_command, start_command }
 import ./backup { Backup }
 import ./main
-import ./printed { token_in }
+import ./printed { token_in, without_tokens }
 
 fn run(script: Str) -> CommandResult { run_command("db", input: script) }
 
@@ -17,7 +17,7 @@ fn with_six(scene: fn()) {
   })
 }
 
-const verbs = ["bookmark", "changes"]
+const verbs = ["bookmark", "changes", "refresh"]
 
 test "a bookmark gives the same page and tokens in a later run, until it expires" with scenarios {
   (opening, last) = each(
@@ -87,5 +87,89 @@ test "`changes` covers the whole search, and alters neither the files nor the pa
     expect run("{resume}\nchanges 'ann b'\nnext 'ann b'").stdout
       == pages.replace("committed\n", report)
     expect Backup.new() == files
+  })
+}
+
+// Returns what a script prints once Ann has been shown listings 3 and 4.
+fn run_on_second_page(script: Str) -> Text {
+  printed = run("browse ann size=2\nnext ann\ncommit\n{script}").stdout
+  printed.cut_text("committed\n").1 else panic("no commit")
+}
+
+test "a refresh reports what's before the place, and paging back can end short" with scenarios {
+  with_six(() => {
+    edits = "move 6 2027-02-01\nmove 1 2027-04-01\ndelete 3\nput 0 2027-03-03 Oslo A"
+    expect without_tokens(run_on_second_page("{edits}\nrefresh ann\nprev ann\nprev ann")) == """
+      ann: 3 earlier changes since snapshot 1
+        changed 6 2027-02-01 Oslo A was 2027-03-06 Oslo A
+        added 0 2027-03-03 Oslo A
+        changed 1 2027-04-01 Oslo A was 2027-03-01 Oslo A
+      ann: snapshot 2, expires in 15m0s
+        4 2027-03-04 Oslo A
+        5 2027-03-05 Oslo A
+        prev
+        next
+      ann: snapshot 2, expires in 15m0s
+        2 2027-03-02 Oslo A
+        0 2027-03-03 Oslo A
+        prev
+        next
+      ann: snapshot 2, expires in 15m0s
+        6 2027-02-01 Oslo A
+        next
+
+      """
+  })
+}
+
+test "a refreshed page has no prev if all that was before it has gone" with scenarios {
+  with_six(() => {
+    expect without_tokens(run_on_second_page("delete 1\ndelete 2\nrefresh ann")) == """
+      ann: 2 earlier changes since snapshot 1
+        removed 1 2027-03-01 Oslo A
+        removed 2 2027-03-02 Oslo A
+      ann: snapshot 2, expires in 15m0s
+        3 2027-03-03 Oslo A
+        4 2027-03-04 Oslo A
+        next
+
+      """
+  })
+}
+
+test "with no match from the place on, a refresh and its bookmark show the last" with scenarios {
+  with_six(() => {
+    printed =
+      run_on_second_page("delete 3\ndelete 4\ndelete 5\ndelete 6\nrefresh ann\nbookmark ann")
+    page = "ann: snapshot 2, expires in 15m0s\n  1 2027-03-01 Oslo A\n  2 2027-03-02 Oslo A\n"
+    expect without_tokens(printed) == "ann: 0 earlier changes since snapshot 1\n{page}bookmark\n"
+    expect run("resume ann {token_in(printed, "bookmark")}") == CommandResult { stdout: page }
+  })
+}
+
+test "a refused refresh opens no snapshot, and leaves the visitor's page" with scenarios {
+  with_six(() => {
+    expect without_tokens(run_on_second_page("delete 5\nrefresh ann ttl=9000y\nstatus\nnext ann"))
+      == """
+        line 5 refused: a token can't outlast the year 9999
+        5 listings in 6 versions at 1970-01-01T00:00:00.000Z
+          snapshot 1, expires in 15m0s
+        ann: snapshot 1, expires in 15m0s
+          5 2027-03-05 Oslo A
+          6 2027-03-06 Oslo A
+          prev
+
+        """
+  })
+}
+
+test "no refresh changes what an earlier token shows, or when it expires" with scenarios {
+  (change, options) = (each("", "delete 3"), each("ttl=1s", "ttl=1h", "fresh=1m ttl=1h"))
+  with_six(() => {
+    resume = "resume ann {token_in(run("browse ann size=2").stdout, "next")}"
+    page = run(resume).stdout
+    expect run("{resume}\n{change}\nrefresh ann {options}\nwait 14m59s\ncleanup").exit_code == 0
+    expect run(resume).stdout == page.replace("in 15m0s", "in 1s")
+    expect run("wait 1s\n{resume}").stdout == "line 2 refused: the token has expired\n"
   })
 }

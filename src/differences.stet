@@ -10,6 +10,11 @@ pub fn Difference.listing(self) -> read Listing {
   }
 }
 
+// Whether the listing lies before this position in either revision.
+pub fn Difference.is_before(self, position: Position) -> Bool {
+  @listing().position() < position or (self is :changed(_, was) and was.position() < position)
+}
+
 // Returns the net differences, in order. It takes one walk over the filter's dates.
 pub fn Index.differences(self, from: Revision, to: Revision, filter: Filter) -> List<Difference> {
   (gone, come) = @unshared_matches(from, to, filter)

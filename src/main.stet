@@ -16,7 +16,7 @@ import ./script { Command }
 //     put ID DATE CITY ARTIST | move ID DATE | delete ID | get ID
 //     browse VISITOR [size=10 city= artist= from= to= fresh=30s ttl=15m]
 //     next VISITOR | prev VISITOR | resume VISITOR TOKEN | bookmark VISITOR
-//     changes VISITOR
+//     changes VISITOR | refresh VISITOR [fresh=0s ttl=15m]
 //     wait DURATION | clock TIME | clock now | clock reset TIME | clock reset now
 //     cleanup | status | commit | restart
 data Options {

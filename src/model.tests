@@ -27,6 +27,7 @@ type Step =
   | resume(Visitor, tokens_back: u8)  // This follows any token that an earlier run printed.
   | bookmark(Visitor)
   | changes(Visitor)
+  | refresh(Visitor, fresh: Few, ttl: Few)
   | wait
   | mistype_year
   | reset(seconds_back: Shift)
@@ -56,8 +57,8 @@ data Session {
   snapshot_serial: Int,
   search: Search,
   rows: List<Row>,
-  size: Int,
-  offset: Int,
+  start: Int,  // The page is rows[start..end].
+  end: Int,
   expires: Int,
 }
 
@@ -90,6 +91,10 @@ fn date(day: Int) -> Text { "2027-03-0{day + 1}" }
 
 fn Row.line(self) -> Text { "{@id} {date(@day)} {@city.name} {@artist.name}" }
 
+fn Row.place(self) -> (Int, Int) { (@day, @id) }
+
+fn ttl_seconds(ttl: Few) -> Int { 1 + 2 * ttl }
+
 fn Search.matches_in(self, rows: [Row]) -> List<Row> {
   rows
     .filter(
@@ -97,7 +102,7 @@ fn Search.matches_in(self, rows: [Row]) -> List<Row> {
         and (@artist else row.artist) == row.artist
         and (@from else 0) <= row.day <= (@to else 2)
     )
-    .sorted_by(row => (row.day, row.id))
+    .sorted_by(row => row.place())
 }
 
 // A line of a report, and the one or two rows that it names.
@@ -117,7 +122,7 @@ fn changes_between(earlier: [Row], later: [Row]) -> List<Change> {
     })
   }
 
-  changes.sorted_by(change => (change.rows[0].day, change.rows[0].id))
+  changes.sorted_by(change => change.rows[0].place())
 }
 
 fn Model.refuse(edit self, reason: Str) { @output.add("line {@script.size} refused: {reason}\n") }
@@ -134,14 +139,20 @@ fn Model.replace_row(edit self, id: Int, row: Row?) {
 }
 
 fn Model.browse(edit self, visitor: Visitor, search: Search) {
-  ttl = 1 + 2 * search.ttl
+  ttl = ttl_seconds(search.ttl)
   var line = "browse {visitor.name} size={search.size + 1} fresh={search.fresh}s ttl={ttl}s"
   if search.city is some(city) { line.add(" city={city.name}") }
   if search.artist is some(artist) { line.add(" artist={artist.name}") }
   if search.from is some(day) { line.add(" from={date(day)}") }
   if search.to is some(day) { line.add(" to={date(day)}") }
   @script.push(line)
+  session = @start_session(search)
+  @show(visitor, session)
+}
 
+// Returns its first page.
+fn Model.start_session(edit self, search: Search) -> Session {
+  ttl = ttl_seconds(search.ttl)
   can_join = @db.snapshots.last() is some(last)
     and (if last.number == @db.opened and not @db.is_edited {
       true
@@ -171,14 +182,28 @@ fn Model.browse(edit self, visitor: Visitor, search: Search) {
   // Whatever the rule for joining, nobody misses an edit as old as their limit, from any run.
   if joined.first_missed_edit_at is some(made) { expect @db.now - made < search.fresh }
 
-  @show(visitor, Session {
+  Session {
     snapshot_serial: joined.serial,
     search,
     rows: search.matches_in(joined.rows),
-    size: search.size + 1,
-    offset: 0,
+    start: 0,
+    end: 0,
     expires: @db.now + ttl,
-  })
+  }.starting_at(0)
+}
+
+fn Model.refresh(edit self, visitor: Visitor, fresh: Few, ttl: Few) {
+  @script.push("refresh {visitor.name} fresh={fresh}s ttl={ttl_seconds(ttl)}s")
+  (earlier, number) = @latest(visitor) else return
+  place = if earlier.start == 0 { (-1, -1) } else { earlier.rows[earlier.start].place() }
+  later = @start_session(Search { ..earlier.search, fresh, ttl })
+  changes = changes_between(earlier.rows, later.rows)
+    .filter(change => change.rows.any(row => row.place() < place))
+  @report(visitor, changes, "earlier change", number)
+
+  behind = later.rows.count(row => row.place() < place)
+  page = if behind < later.rows.size { later.starting_at(behind) } else { later.ending_at(behind) }
+  @show(visitor, page)
 }
 
 // Returns the number of a session's snapshot, or refuses the command if the session has ended.
@@ -208,9 +233,7 @@ fn Model.latest(edit self, visitor: Visitor) -> (Session, Int)? {
 fn Model.show(edit self, visitor: Visitor, take session: Session) {
   number = @admit(session) else return
   @output.add("{visitor.name}: snapshot {number}, expires in {session.expires - @db.now}s\n")
-  for row in session.rows[session.offset..].first_items(session.size) {
-    @output.add("  {row.line()}\n")
-  }
+  for row in session.rows[session.start..session.end] { @output.add("  {row.line()}\n") }
 
   for (label, pages) in [("prev", -1), ("next", 1)] {
     @offered.push(session.turned(pages) else continue)
@@ -220,9 +243,18 @@ fn Model.show(edit self, visitor: Visitor, take session: Session) {
   @sessions[visitor] = session
 }
 
+fn Session.starting_at(self, start: Int) -> Session {
+  Session { ..self, start, end: min(start + @search.size + 1, @rows.size) }
+}
+
+fn Session.ending_at(self, end: Int) -> Session {
+  Session { ..self, start: max(end - (@search.size + 1), 0), end }
+}
+
 fn Session.turned(self, pages: Int) -> Session? {
-  offset = @offset + pages * @size
-  if 0 <= offset < @rows.size { Session { ..self, offset } } else { none }
+  if pages < 0 and @start > 0 { return @ending_at(@start) }
+  if pages > 0 and @end < @rows.size { return @starting_at(@end) }
+  none
 }
 
 fn Model.turn(edit self, visitor: Visitor, pages: Int, direction: Str) {
@@ -339,6 +371,7 @@ fn Model.take_step(edit self, step: Step) {
       changes = changes_between(session.rows, session.search.matches_in(@db.rows))
       @report(visitor, changes, "change", number)
     }
+    :refresh(visitor, fresh, ttl) => @refresh(visitor, fresh, ttl)
     :wait => {
       @script.push("wait 1s")
       @db.now += 1
@@ -410,11 +443,11 @@ fn rarely<T: Copy>(edit rng: random.Rng, choices: [T]) -> T? {
 // Generated scripts seldom turn many pages before a token expires, so this one favors that.
 test "a long, busy script gives the model's output" with scenarios {
   var rng = random.new(each(0..20))
-  steps = List.filled_by(500, _ => {
+  steps = List.filled_by(640, _ => {
     visitor = Visitor.all[rng.below(2)]
     id = rng.below(5)
     few = rng.below(3)
-    match rng.below(38) {
+    match rng.below(42) {
       0..=1 => Step.put(id, few, City.all[rng.below(2)], Artist.all[rng.below(2)])
       2..=4 => :move(id, few)
       5 => :delete(id)
@@ -441,7 +474,39 @@ test "a long, busy script gives the model's output" with scenarios {
       30 => if few == 0 { :mistype_year } else { :reset(rng.below(12) - 2) }
       31..=32 => :bookmark(visitor)
       33..=35 => :changes(visitor)
+      36..=39 => :refresh(visitor, few, rng.below(3))
       else => :end_run(few == 0)
+    }
+  })
+
+  compare(steps)
+}
+
+// Few of that one's refreshes come on a later page and after an edit, as most of these do.
+test "a visitor who keeps catching up gets the model's output" with scenarios {
+  var rng = random.new(each(0..10))
+  steps = List.filled_by(500, _ => {
+    id = rng.below(5)
+    few = rng.below(3)
+    match rng.below(24) {
+      0..=5 => Step.put(id, few, City.all[rng.below(2)], Artist.all[rng.below(2)])
+      6..=7 => :delete(id)
+      8 => :browse(:ann, Search {
+        size: rng.below(2),
+        city: rarely(edit rng, City.all),
+        artist: none,
+        from: rarely<Few>(edit rng, [1]),
+        to: rarely<Few>(edit rng, [1]),
+        fresh: 0,
+        ttl: 2,
+      })
+      9..=13 => :next(:ann)
+      14 => :prev(:ann)
+      15..=19 => :refresh(:ann, 0, 2)
+      20 => :changes(:ann)
+      21 => :bookmark(:ann)
+      22 => :resume(:ann, u8(rng.below(12)))
+      else => [Step.cleanup, :restart, :end_run(false)][few]
     }
   })
 

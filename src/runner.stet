@@ -4,9 +4,10 @@ import shlex
 import time
 import ./browsing { Refusal, Ticket }
 import ./database { Database }
-import ./index { Difference }
+import ./index { Cursor, Difference }
 import ./listing { Id, Listing, Name }
 import ./script { Command, Direction, Search }
+import ./snapshots { Terms }
 import ./store { last_moment }
 import ./token { Secret }
 
@@ -17,6 +18,7 @@ pub data Refused { reason: Text }
 type LatestPage {
   ticket: Ticket,
   secret: Secret,  // Its store's, since a restart may find another store in the folder.
+  place: Cursor,
   previous: Text?,
   next: Text?,
 }
@@ -87,6 +89,7 @@ pub fn run(command: Command, edit db: Database, edit visitors: Visitors) -> Text
     :resume(name, text) => return visitors.follow(name, text, db)
     :bookmark(name) => return bookmark_line(visitors.live_page(name, db))
     :changes(name) => return visitors.changes(name, db)
+    :refresh(name, terms) => return visitors.refresh(name, terms, edit db)
     :wait(duration) => set_clock(edit db, db.store.now + duration)
     :set_clock(moment) => set_clock(edit db, moment)
     :read_system_clock => set_clock(edit db, Clock.now())
@@ -186,7 +189,7 @@ fn Visitors.show(edit self, name: Name, ticket: Ticket, db: Database) -> Text {
   next = view.next.map(offered => token.write(offered, db.secret()))
   if previous is some(text) { answer.add("  prev {text}\n") }
   if next is some(text) { answer.add("  next {text}\n") }
-  @pages[name] = LatestPage { ticket, secret: db.secret(), previous, next }
+  @pages[name] = LatestPage { ticket, secret: db.secret(), place: view.place(), previous, next }
   answer
 }
 
@@ -194,6 +197,23 @@ fn Visitors.changes(self, name: Name, db: Database) -> Text {
   ticket = @live_page(name, db).ticket
   found = db.store.index.differences(ticket.snapshot, db.store.index.revision, ticket.filter)
   report_differences(name, found, "change", ticket.snapshot)
+}
+
+fn Visitors.refresh(edit self, name: Name, terms: Terms, edit db: Database) -> Text {
+  page = @live_page(name, db)
+  (ticket, missed) = catch_up(edit db, page, terms)
+  report = report_differences(name, missed, "earlier change", page.ticket.snapshot)
+  report + @show(name, ticket, db)
+}
+
+// Starts a session at this page's place. Returns its ticket, and the differences before that place.
+fn catch_up(edit db: Database, page: LatestPage, terms: Terms) -> (Ticket, List<Difference>) {
+  search = Search { filter: page.ticket.filter, size: page.ticket.size, terms }
+  ticket = Ticket { ..start_session(edit db, search), cursor: page.place }
+  :at_or_after(place) = page.place else return (ticket, [])
+  var missed = db.store.index.differences(page.ticket.snapshot, ticket.snapshot, ticket.filter)
+  missed.retain(difference => difference.is_before(place))
+  (ticket, missed)
 }
 
 fn report_differences(name: Name, differences: [Difference], noun: Str, since: Int) -> Text {

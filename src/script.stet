@@ -21,6 +21,7 @@ pub type Command =
   | resume(visitor: Name, token: Text)
   | bookmark(visitor: Name)
   | changes(visitor: Name)
+  | refresh(visitor: Name, terms: Terms)
   | wait(Duration)
   | set_clock(Moment)
   | read_system_clock
@@ -44,6 +45,7 @@ table Verb | operands: Str {
   resume   | " VISITOR TOKEN"
   bookmark | " VISITOR"
   changes  | " VISITOR"
+  refresh  | " VISITOR [fresh=DURATION] [ttl=DURATION]"
   wait     | " DURATION"
   clock    | " TIME, or clock now, or clock reset TIME, or clock reset now"
   cleanup  | ""
@@ -75,6 +77,7 @@ pub fn parse(line: [u8]) -> Line {
     (:resume, [visitor, token]) => :resume(parse_visitor(visitor), token)
     (:bookmark, [visitor]) => :bookmark(parse_visitor(visitor))
     (:changes, [visitor]) => :changes(parse_visitor(visitor))
+    (:refresh, [visitor, ..]) => :refresh(parse_visitor(visitor), parse_refresh(words[2..]))
     (:wait, [duration]) => :wait(parse_duration(duration))
     (:clock, ["now"]) => :read_system_clock
     (:clock, [moment]) => :set_clock(parse_moment(moment))
@@ -88,11 +91,18 @@ pub fn parse(line: [u8]) -> Line {
   })
 }
 
-fn parse_search(options: [Text]) -> Search {
-  var search = Search {}, given = Set<Text>()
+fn each_option(options: [Text], handle: fn(Str, Str) fails Mistake) {
+  var given = Set<Text>()
   for option in options {
     (name, some(value)) = option.cut('=') else fail expected("OPTION=VALUE", option)
     if not given.add(name) { fail Mistake { message: "{name} is given twice" } }
+    handle(name, value)
+  }
+}
+
+fn parse_search(options: [Text]) -> Search {
+  var search = Search {}
+  each_option(options, (name, value) => {
     match name {
       "size" => search.size = parse_size(value)
       "city" => search.filter.city = parse_name(value)
@@ -103,9 +113,22 @@ fn parse_search(options: [Text]) -> Search {
       "ttl" => search.terms.lifetime = parse_lifetime(value)
       else => fail expected("size, city, artist, from, to, fresh or ttl", name)
     }
-  }
+  })
 
   search
+}
+
+fn parse_refresh(options: [Text]) -> Terms {
+  var terms = Terms { max_age: 0s }
+  each_option(options, (name, value) => {
+    match name {
+      "fresh" => terms.max_age = parse_duration(value)
+      "ttl" => terms.lifetime = parse_lifetime(value)
+      else => fail expected("fresh or ttl", name)
+    }
+  })
+
+  terms
 }
 
 fn expected(what: Str, found: Str) -> Mistake {

@@ -50,3 +50,14 @@ test "browse refuses options that it can't honor" {
 test "no operands make the parser panic" (verb: Verb, operands: List<Text>) {
   expect not mistake_in("{verb.name} {operands.join(" ")}").is_empty()
 }
+
+test "refresh takes only fresh and ttl, and sees every edit by default" {
+  expect parse("refresh ann") == :command(:refresh("ann", Terms { max_age: 0s, lifetime: 15m }))
+  expect parse("refresh ann ttl=1h fresh=5s")
+    == :command(:refresh("ann", Terms { max_age: 5s, lifetime: 1h }))
+  other = each("size=2", "city=Oslo", "artist=A", "from=2027-03-01", "to=2027-03-01")
+  expect mistake_in("refresh ann {other}").starts_with("expected fresh or ttl")
+  expect mistake_in("refresh ann ttl=1m ttl=1m") == "ttl is given twice"
+  expect mistake_in("refresh ann ttl=0s").starts_with("expected a ttl above 0s")
+  expect mistake_in("refresh ttl=1m").starts_with("expected a visitor's name")
+}
