@@ -173,3 +173,239 @@ test "no refresh changes what an earlier token shows, or when it expires" with s
     expect run("wait 1s\n{resume}").stdout == "line 2 refused: the token has expired\n"
   })
 }
+
+test "`changes` lists each kind of difference, and none after a refresh" with scenarios {
+  with_no_store(() => {
+    result = run("""
+      put 1 2027-03-01 Oslo Aurora
+      put 2 2027-03-05 Oslo 'The Owls'
+      put 3 2027-03-09 Oslo Kite
+      browse ann
+      delete 1
+      move 2 2027-04-01
+      put 4 2027-03-01 Bergen Moss
+      put 3 2027-03-09 Oslo Kites
+      changes ann
+      status
+      refresh ann
+      changes ann
+      """)
+    expect result.exit_code == 0 and result.stdout == """
+      ann: snapshot 1, expires in 15m0s
+        1 2027-03-01 Oslo Aurora
+        2 2027-03-05 Oslo 'The Owls'
+        3 2027-03-09 Oslo Kite
+      ann: 4 changes since snapshot 1
+        removed 1 2027-03-01 Oslo Aurora
+        added 4 2027-03-01 Bergen Moss
+        changed 3 2027-03-09 Oslo Kites was 2027-03-09 Oslo Kite
+        changed 2 2027-04-01 Oslo 'The Owls' was 2027-03-05 Oslo 'The Owls'
+      3 listings in 6 versions at 1970-01-01T00:00:00.000Z
+        snapshot 1, expires in 15m0s
+      ann: 0 earlier changes since snapshot 1
+      ann: snapshot 2, expires in 15m0s
+        4 2027-03-01 Bergen Moss
+        3 2027-03-09 Oslo Kites
+        2 2027-04-01 Oslo 'The Owls'
+      ann: 0 changes since snapshot 2
+
+      """
+  })
+}
+
+test "a listing that leaves or enters the search is removed or added" with scenarios {
+  with_no_store(() => {
+    result = run("""
+      put 1 2027-03-01 Oslo Aurora
+      put 2 2027-03-05 Bergen Moss
+      put 3 2027-03-09 Oslo Kite
+      put 4 2027-03-09 Bergen Fern
+      browse ann city=Oslo to=2027-03-31
+      move 1 2027-04-01
+      put 2 2027-03-05 Oslo Moss
+      put 3 2027-03-09 Bergen Kite
+      delete 4
+      cleanup
+      restart
+      changes ann
+      refresh ann
+      """)
+    expect result.exit_code == 0 and result.stdout == """
+      ann: snapshot 1, expires in 15m0s
+        1 2027-03-01 Oslo Aurora
+        3 2027-03-09 Oslo Kite
+      removed 0 versions and 0 snapshots
+      ann: 3 changes since snapshot 1
+        removed 1 2027-03-01 Oslo Aurora
+        added 2 2027-03-05 Oslo Moss
+        removed 3 2027-03-09 Oslo Kite
+      ann: 0 earlier changes since snapshot 1
+      ann: snapshot 2, expires in 15m0s
+        2 2027-03-05 Oslo Moss
+
+      """
+  })
+}
+
+test "a listing that's put back as it was has no line" with scenarios {
+  with_no_store(() => {
+    result = run("""
+      put 1 2027-03-01 Oslo Aurora
+      put 2 2027-03-05 Oslo Moss
+      browse ann
+      move 1 2027-04-01
+      delete 2
+      put 3 2027-03-09 Oslo Kite
+      browse bo fresh=0s artist=Kite
+      move 1 2027-03-01
+      put 2 2027-03-05 Oslo Moss
+      delete 3
+      changes ann
+      changes bo
+      refresh bo
+      """)
+    expect result.exit_code == 0 and result.stdout == """
+      ann: snapshot 1, expires in 15m0s
+        1 2027-03-01 Oslo Aurora
+        2 2027-03-05 Oslo Moss
+      bo: snapshot 2, expires in 15m0s
+        3 2027-03-09 Oslo Kite
+      ann: 0 changes since snapshot 1
+      bo: 1 change since snapshot 2
+        removed 3 2027-03-09 Oslo Kite
+      bo: 0 earlier changes since snapshot 2
+      bo: snapshot 3, expires in 15m0s
+
+      """
+  })
+}
+
+test "a refresh picks its snapshot as browse does" with scenarios {
+  with_no_store(() => {
+    result = run("""
+      put 1 2027-03-01 Oslo Aurora
+      browse ann
+      wait 1m
+      move 1 2027-03-02
+      browse bo
+      wait 10s
+      move 1 2027-03-03
+      refresh ann fresh=30s ttl=1h
+      changes ann
+      refresh bo
+      status
+      """)
+    expect result.exit_code == 0 and result.stdout == """
+      ann: snapshot 1, expires in 15m0s
+        1 2027-03-01 Oslo Aurora
+      bo: snapshot 2, expires in 15m0s
+        1 2027-03-02 Oslo Aurora
+      ann: 0 earlier changes since snapshot 1
+      ann: snapshot 2, expires in 1h0m0s
+        1 2027-03-02 Oslo Aurora
+      ann: 1 change since snapshot 2
+        changed 1 2027-03-03 Oslo Aurora was 2027-03-02 Oslo Aurora
+      bo: 0 earlier changes since snapshot 2
+      bo: snapshot 3, expires in 15m0s
+        1 2027-03-03 Oslo Aurora
+      1 listing in 3 versions at 1970-01-01T00:01:10.000Z
+        snapshot 1, expires in 13m50s
+        snapshot 2, expires in 1h0m0s
+        snapshot 3, expires in 15m0s
+
+      """
+  })
+}
+
+test "a visitor who has no page in this run is refused" with scenarios {
+  with_no_store(() => {
+    expect run("browse ann").exit_code == 0
+    result = run("""
+      changes ann
+      refresh ann
+      bookmark ann
+      """)
+    expect result.exit_code == 1 and result.stdout == """
+      line 1 refused: ann has no page
+      line 2 refused: ann has no page
+      line 3 refused: ann has no page
+
+      """
+  })
+}
+
+test "a refreshed session has its own life, and is refused after it" with scenarios {
+  with_no_store(() => {
+    result = run("""
+      put 1 2027-03-01 Oslo Aurora
+      browse ann ttl=1m
+      wait 59s
+      refresh ann
+      move 1 2027-03-02
+      wait 15m
+      changes ann
+      refresh ann
+      bookmark ann
+      cleanup
+      status
+      """)
+    expect result.exit_code == 1 and result.stdout == """
+      ann: snapshot 1, expires in 1m0s
+        1 2027-03-01 Oslo Aurora
+      ann: 0 earlier changes since snapshot 1
+      ann: snapshot 1, expires in 15m0s
+        1 2027-03-01 Oslo Aurora
+      line 7 refused: the token has expired
+      line 8 refused: the token has expired
+      line 9 refused: the token has expired
+      removed 1 version and 1 snapshot
+      1 listing in 1 version at 1970-01-01T00:15:59.000Z
+
+      """
+  })
+}
+
+test "any other option of refresh is a mistake" with scenarios {
+  with_no_store(() => {
+    expect run("browse ann\nrefresh ann city=Oslo") == CommandResult {
+      exit_code: 2,
+      stderr: "listings: line 2: expected fresh or ttl, but found \"city\"\n",
+    }
+  })
+}
+
+// Returns a script that puts Ann on her second page, and a command that prints the store's state.
+fn second_page_and_state() -> (Text, Text) {
+  resume = "resume ann {token_in(run("browse ann size=2\ndelete 1").stdout, "next")}"
+  scenarios.write_file("state", "status\n{resume}\nchanges ann")
+  (resume, "db state")
+}
+
+test "whatever fails, a refresh is saved whole or not at all" with scenarios {
+  set_time_limit(120s)
+  with_six(() => {
+    (resume, state) = second_page_and_state()
+    scenarios.check_all_or_nothing(
+      "db",
+      input: "{resume}\nrefresh ann",
+      reads: [state],
+      ignored_files: ["db/head", "db/log.a", "db/log.b"],
+    )
+  })
+}
+
+test "a refresh and another run act as if one ran after the other" with scenarios {
+  other =
+    each("move 2 2027-04-01\ncleanup", "refresh ann fresh=1m", "clock reset 1970-01-01T00:00:00Z")
+  with_six(() => {
+    // These join a snapshot, since a new one's random stamp would make each run's tokens differ.
+    (resume, state) = second_page_and_state()
+    scenarios.check_concurrent(
+      "db",
+      "db",
+      reads: [state],
+      first_input: "{resume}\nrefresh ann fresh=1m ttl=1h\nchanges ann",
+      second_input: "{resume}\n{other}",
+    )
+  })
+}

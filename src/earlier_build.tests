@@ -3,7 +3,7 @@
 // the format changes, keep reading these, and add a store in the new format.
 import server/scenarios { CommandResult, run_command }
 import ./main
-import ./printed { without_tokens }
+import ./printed { token_in, without_tokens }
 
 const first = embed "earlier_build/first/"      // This log has only been added to.
 const second = embed "earlier_build/second/"    // A cleanup has rewritten this one.
@@ -16,6 +16,10 @@ const bo_next = "exV1oQNAsNliqWUyhS6hlq850Q35_PoChGEKuBX6boaM4ODg4MGnZmIZjlEBHgG
 
 const stamped_next =
   "28-WC8Pjx_3WlkTnhsYNLqGWrznRDfn8-h8XJqr7P7B0VQGEYQq4Ffpuhozg4ODgwadmYhmOUQEeALS_anpkBgE"
+
+// The first build with `refresh` resumed that, and ran `refresh ann fresh=1m ttl=1h`.
+const refreshed_bookmark =
+  "N6oboiZ-E28HhffihsYNLqGWrznRDfn8-h8XJqr7P7B0VQGEYQq4Ffpuhozg4ODgwV5VYhmSUQIeALS_anpkBgE"
 
 fn with_earlier_store(is_rewritten: Bool, scene: fn()) {
   scenarios.run(main.main, autostart: false, () => {
@@ -90,12 +94,33 @@ test "an earlier build's tokens work until they expire, whatever this one writes
 }
 
 test "so does a token with a stamp" with scenarios {
-  change = each("", "delete 2\ncleanup")
+  (change, token) = (each("", "delete 2\ncleanup"), each(stamped_next, refreshed_bookmark))
   scenarios.run(main.main, autostart: false, () => {
     for (name, contents) in stamped { scenarios.write_file("db/{name}", contents) }
     expect run(change).exit_code == 0
-    expect run("resume ann {stamped_next}").stdout
+    expect run("resume ann {token}").stdout
       == "ann: snapshot 1, expires in 1h0m0s\n  2 2027-03-05 Oslo Sigrid\n  prev\n"
+  })
+}
+
+test "a visitor can catch up from an earlier build's token" with scenarios {
+  with_earlier_store(each(false, true), () => {
+    printed = run_command("db", input: "resume ann {ann_next}\nbookmark ann").stdout
+    token = each(ann_next, token_in(printed, "bookmark"))
+    expect run("resume ann {token}\nchanges ann\nrefresh ann").stdout == """
+      ann: snapshot 1, expires in 59m0s
+        9223372036854775807 2027-03-06 'Tromsø' 'The Owls'
+        prev
+      ann: 2 changes since snapshot 1
+        removed 2 2027-03-05 'Tromsø' 'The Owls'
+        removed 3 2027-03-05 'Tromsø' 'The Owls'
+      ann: 2 earlier changes since snapshot 1
+        removed 2 2027-03-05 'Tromsø' 'The Owls'
+        removed 3 2027-03-05 'Tromsø' 'The Owls'
+      ann: snapshot 3, expires in 15m0s
+        9223372036854775807 2027-03-06 'Tromsø' 'The Owls'
+
+      """
   })
 }
 

@@ -20,6 +20,11 @@ def run(lines):
     return done.stdout.splitlines()
 
 
+def report(noun, moves):
+    return [f"ann: {len(moves):,} {noun} since snapshot 1"] + [
+        f"  changed {number} {now} Oslo Band was {was} Oslo Band" for (now, number), (was, _) in moves]
+
+
 def store_bytes():
     return sum(entry.stat().st_size for entry in os.scandir("db"))
 
@@ -28,14 +33,14 @@ rows = [(any_date(), number) for number in range(LISTINGS)]
 run(f"put {number} {date} Oslo Band" for date, number in rows)
 loaded_bytes = store_bytes()
 
-seen, moved = [], set()
+seen, moved = [], {}
 opening = f"browse ann size={PAGE_SIZE} ttl=30d"
 for _ in range(RUNS):
     script = [opening]
     for _ in range(LISTINGS // PAGE_SIZE // RUNS - 1):
         for number in rng.choices(range(LISTINGS), k=50):
-            moved.add(number)
-            script.append(f"move {number} {any_date()}")
+            moved[number] = any_date()
+            script.append(f"move {number} {moved[number]}")
         # Bo's snapshots come and go meanwhile, and match nothing, so they print no listings.
         script += ["browse bo fresh=0s ttl=1m from=2030-01-01", "wait 1s", "next ann"]
 
@@ -51,6 +56,18 @@ assert seen == sorted(rows), "the pages aren't the snapshot, in order"
 # Once only Ann is left, a moved listing has her version and the current one, and none between.
 status = run(["wait 1m", "cleanup", "status"])[1]
 assert status.startswith(f"{LISTINGS:,} listings in {LISTINGS + len(moved):,} versions"), status
+
+# Ann is on her last page. She's told of every move, and by a refresh of those behind her.
+place = seen[-PAGE_SIZE]
+moves = sorted(((date, number), rows[number]) for number, date in moved.items()
+               if date != rows[number][0])
+ahead = sorted(row for date, number in rows if (row := (moved.get(number, date), number)) >= place)
+printed = run([opening, "commit", "changes ann", "refresh ann", "bookmark ann"])
+printed = printed[printed.index("committed") + 1:]
+reports = report("changes", moves) + report("earlier changes", [m for m in moves if min(m) < place])
+assert printed[:len(reports)] == reports, "the reports aren't the moves"
+page = [line for line in printed[len(reports):] if line.split()[0].isdigit()]
+assert page == [f"  {number} {date} Oslo Band" for date, number in ahead[:PAGE_SIZE]], page
 
 status = run(["wait 30d", "cleanup", "status"])[1]
 assert status.startswith(f"{LISTINGS:,} listings in {LISTINGS:,} versions"), status
