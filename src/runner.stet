@@ -83,7 +83,7 @@ pub fn run(command: Command, edit db: Database, edit visitors: Visitors) -> Text
     :put(listing) => db.apply(:put(listing))
     :move(id, date) => db.apply(:put(Listing { ..find(db, id), date }))
     :delete(id) => db.apply(:delete(find(db, id).id))
-    :get(id) => return "{listing_text(find(db, id))}\n"
+    :get(id) => return listing_line(find(db, id))
     :browse(name, search) => return visitors.show(name, start_session(edit db, search), db)
     :turn(name, direction) => return visitors.follow(name, visitors.token(name, direction), db)
     :resume(name, text) => return visitors.follow(name, text, db)
@@ -184,7 +184,7 @@ fn Visitors.follow(edit self, name: Name, text: Str, db: Database) -> Text {
 fn Visitors.show(edit self, name: Name, ticket: Ticket, db: Database) -> Text {
   view = browsing.view(db.store, ticket) catch refusal { fail Refused { reason: refusal.message } }
   var answer = "{shlex.quote(name)}: {snapshot_line(ticket.snapshot, ticket.expires, db.store.now)}"
-  for listing in view.listings { answer.add("  {listing_text(listing)}\n") }
+  for listing in view.listings { answer.add("  {listing_line(listing)}") }
   previous = view.previous.map(offered => token.write(offered, db.secret()))
   next = view.next.map(offered => token.write(offered, db.secret()))
   if previous is some(text) { answer.add("  prev {text}\n") }
@@ -221,9 +221,9 @@ fn report_differences(name: Name, differences: [Difference], noun: Str, since: I
   var answer = "{shlex.quote(name)}: {count} since snapshot {since}\n"
   for difference in differences {
     answer.add(match difference {
-      :added(now) => "  added {listing_text(now)}\n"
-      :removed(was) => "  removed {listing_text(was)}\n"
-      :changed(now, was) => "  changed {listing_text(now)} was {details(was)}\n"
+      :added(now) => "  added {listing_line(now)}"
+      :removed(was) => "  removed {listing_line(was)}"
+      :changed(now, was) => "  changed {now.id} {details(now)} was {details(was)}\n"
     })
   }
 
@@ -233,7 +233,9 @@ fn report_differences(name: Name, differences: [Difference], noun: Str, since: I
 fn bookmark_line(page: LatestPage) -> Text { "bookmark {token.write(page.ticket, page.secret)}\n" }
 
 // These are the operands that `put` takes.
-fn listing_text(listing: Listing) -> Text { "{listing.id} {details(listing)}" }
+fn listing_line(listing: Listing) -> Text {
+  "{listing.id} {listing.date} {shlex.quote(listing.city)} {shlex.quote(listing.artist)}\n"
+}
 
 fn details(listing: Listing) -> Text {
   "{listing.date} {shlex.quote(listing.city)} {shlex.quote(listing.artist)}"
