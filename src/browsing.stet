@@ -44,6 +44,31 @@ pub fn is_backed(ticket: Ticket, store: Store) -> Bool {
     and ticket.expires <= kept.expires
 }
 
+spec fn Ticket.has_match(self, cursor: Cursor, source: Index) -> Bool {
+  any wanted: Listing { source.offers(wanted, @snapshot, @filter, cursor) }
+}
+
+// Whether this is for a refreshed page whose place is after every match.
+pub spec fn Ticket.is_past_the_end(self, source: Index) -> Bool {
+  @cursor is :at_or_after(_) and not @has_match(@cursor, source)
+}
+
+// Whether what's offered is the ticket for this cursor if a match lies that way, and otherwise
+// none.
+spec fn Ticket.leads_on(self, offered: Ticket?, cursor: Cursor, source: Index) -> Bool {
+  if @has_match(cursor, source) { offered == Ticket { ..self, cursor } } else { offered is none }
+}
+
+// Whether a view has a ticket for just the sides that have a match.
+spec fn Ticket.has_just_the_ways_on(self, shown: View, source: Index) -> Bool {
+  if shown.listings.first() is some(first) and shown.listings.last() is some(last) {
+    @leads_on(shown.previous, :before(first.position()), source)
+      and @leads_on(shown.next, :after(last.position()), source)
+  } else {
+    shown.previous is none and shown.next is none
+  }
+}
+
 // Fails if the ticket's session has ended.
 pub fn check(store: Store, ticket: Ticket) {
   if store.now >= ticket.expires { fail Refusal.expired }
@@ -58,6 +83,23 @@ pub fn view(store: Store, ticket: Ticket) -> View {
   }
 
   claim if succeeds { result == ticket.view_in(store.index) }
+
+  // It has the matches nearest to the cursor, or the last ones if none lies from a place on.
+  claim if succeeds {
+    cursor = if ticket.cursor is :at_or_after(place) and ticket.is_past_the_end(store.index) {
+      Cursor.before(place)
+    } else {
+      ticket.cursor
+    }
+
+    result.listings
+      == store.index.page(ticket.snapshot, ticket.filter, cursor, ticket.size).listings
+  }
+
+  // A session's first page, even after a refresh, leads to just the sides that have a match.
+  claim if succeeds and ticket.cursor is :start | :at_or_after(_) {
+    ticket.has_just_the_ways_on(result, store.index)
+  }
 
   // No other snapshot answers for the ticket's, even if it has the same number.
   claim if succeeds { store.snapshots.get(ticket.snapshot)?.stamp == ticket.stamp }
@@ -95,13 +137,17 @@ pub fn view(store: Store, ticket: Ticket) -> View {
 // A snapshot never changes, so the page that a visitor came from is known to be still there. But a
 // refresh brings a place from another snapshot, which may have no match on either side.
 fn Ticket.view_in(self, source: Index) -> View {
+  claim if @cursor is :start | :at_or_after(_) { @has_just_the_ways_on(result, source) }
+
   page = source.page(@snapshot, @filter, @cursor, @size)
+  proof sides_going_forward(self, source, page, @cursor)
   match @cursor {
     :start => @view_of(page.listings, has_previous: false, has_next: page.has_more)
     :after(_) => @view_of(page.listings, has_previous: true, has_next: page.has_more)
     :before(_) => @view_of(page.listings, has_previous: page.has_more, has_next: true)
     :at_or_after(place) => if page.listings.is_empty() {
       last = source.page(@snapshot, @filter, :before(place), @size)
+      proof sides_going_back(self, source, last, place)
       @view_of(last.listings, has_previous: last.has_more, has_next: false)
     } else {
       behind = source.page(@snapshot, @filter, :before(place), 1).listings

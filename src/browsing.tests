@@ -40,6 +40,9 @@ test "moving listings across the cursor makes no repeat or gap" {
   ]
   expect read_forward(edit state, ticket, between) == List.filled_by(5, at => concert(at + 1, 10))
 
+  refreshed = Ticket { ..ticket, cursor: :at_or_after((march(10), 2)) }
+  expect ids(read_forward(edit state, refreshed, between)) == [2, 3, 4, 5]
+
   from_the_end = Ticket { ..ticket, cursor: :before((march(10), 5)) }
   expect ids(read_backward(edit state, from_the_end, between)) == [1, 2, 3, 4]
 }

@@ -200,6 +200,8 @@ fn Visitors.changes(self, name: Name, db: Database) -> Text {
 }
 
 fn Visitors.refresh(edit self, name: Name, terms: Terms, edit db: Database) -> Text {
+  claim db.store.preserves(old db.store)
+
   page = @live_page(name, db)
   (ticket, missed) = catch_up(edit db, page, terms)
   report = report_differences(name, missed, "earlier change", page.ticket.snapshot)

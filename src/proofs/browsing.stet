@@ -2,6 +2,37 @@
 // store changes and restarts. Only tests and proofs call these functions.
 part of browsing
 
+// These two say when a match lies on either side of a page.
+proof fn sides_going_forward(ticket: Ticket, source: Index, page: index.Page, cursor: Cursor) {
+  require source.is_page(page, ticket.snapshot, ticket.filter, cursor, ticket.size)
+  claim page.listings.is_empty() == not ticket.has_match(cursor, source)
+  claim if cursor is not :before(_) and page.listings.last() is some(last) {
+    ticket.has_match(:after(last.position()), source) == page.has_more
+  }
+
+  claim if cursor is :start | :at_or_after(_) and page.listings.first() is some(first) {
+    ticket.has_match(:before(first.position()), source)
+      == (cursor is :at_or_after(place) and ticket.has_match(:before(place), source))
+  }
+}
+
+proof fn sides_going_back(
+  ticket: Ticket,
+  source: Index,
+  page: index.Page,
+  place: listing.Position,
+) {
+  require source.is_page(page, ticket.snapshot, ticket.filter, :before(place), ticket.size)
+  claim if page.listings.first() is some(first) {
+    ticket.has_match(:before(first.position()), source) == page.has_more
+  }
+
+  claim if page.listings.last() is some(last) {
+    ticket.has_match(:after(last.position()), source)
+      == ticket.has_match(:at_or_after(place), source)
+  }
+}
+
 // Something that happens to the store between two of a visitor's pages.
 pub type Event = change(store.Change) | cleanup | restart
 
@@ -38,25 +69,37 @@ pub spec fn Ticket.covers(self, state: Store, wanted: Listing) -> Bool {
   state.index.shows(@snapshot, wanted) and @filter.matches(wanted)
 }
 
-// Follows the next tickets from the first page to the last. `between` says what happens after each.
+// Follows the next tickets from a session's first page, which may be a refreshed one, to the last.
+// `between` says what happens after each.
 pub fn read_forward(edit state: Store, first: Ticket, between: [List<Event>]) -> List<Listing> {
-  require is_backed(first, state), first.cursor is :start
+  require is_backed(first, state), first.cursor is :start | :at_or_after(_)
+  proved require not first.is_past_the_end(state.index)  // `view` says that that page is the last.
 
   // Only running out of time stops a visitor.
   claim succeeds or state.now >= first.expires
 
-  // They get each match that was in the snapshot once, in order, and nothing else.
+  // They get each match that was in the snapshot from their place on once, in order, and no other.
   claim if succeeds { index.is_in_order(result) }
   claim if succeeds {
-    every wanted: Listing { result.has(wanted) == first.covers(old state, wanted) }
+    every wanted: Listing {
+      result.has(wanted)
+        == (first.covers(old state, wanted) and first.cursor.faces(wanted.position()))
+    }
   }
 
   var seen = List<Listing>(), cursor = first.cursor, gaps = between, saved = state.history()
   loop {
     invariant state.preserves(old state) and state.is_saved_as(saved) and index.is_in_order(seen)
-    invariant cursor is not :before(_)
+    invariant cursor is :after(_) or cursor == first.cursor
     invariant every wanted: Listing {
-      seen.has(wanted) == (first.covers(old state, wanted) and not cursor.faces(wanted.position()))
+      if cursor.faces(wanted.position()) { first.cursor.faces(wanted.position()) }
+    }
+
+    invariant every wanted: Listing {
+      seen.has(wanted)
+        == (first.covers(old state, wanted)
+          and first.cursor.faces(wanted.position())
+          and not cursor.faces(wanted.position()))
     }
 
     page = view(state, Ticket { ..first, cursor })
@@ -64,6 +107,7 @@ pub fn read_forward(edit state: Store, first: Ticket, between: [List<Event>]) ->
       first.covers(state, wanted) == first.covers(old state, wanted)
     }
 
+    prove not Ticket { ..first, cursor }.is_past_the_end(state.index)
     prove every wanted: Listing {
       page.listings.has(wanted)
         == (first.covers(state, wanted)
