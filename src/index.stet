@@ -2,7 +2,7 @@
 //
 // Edits go into the current revision. Once a later revision has begun, no edit changes what an
 // earlier one shows, so a snapshot only has to remember a revision's number.
-part differences, paging, proofs/paging
+part differences, paging, proofs/differences, proofs/paging
 
 import sorted { SortedMap }
 import time { Date }
