@@ -23,8 +23,11 @@ pub Ticket is Bytes { is_saved = true }
 // A page, and tickets for the pages on either side of it, if there are any.
 pub data View { listings: List<Listing>, previous: Ticket?, next: Ticket? }
 
-// Where a refresh goes on from. A visitor who's on the first page stays on it.
-pub fn View.place(self) -> Cursor {
+// Where a refresh goes on from.
+pub type Place = Cursor where it is :start | :at_or_after(_)
+
+// A visitor who's on the first page stays on it.
+pub fn View.place(self) -> Place {
   if @previous is not none and @listings.first() is some(first) {
     :at_or_after(first.position())
   } else {

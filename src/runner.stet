@@ -2,9 +2,9 @@
 import clock { random_id }
 import shlex
 import time
-import ./browsing { Refusal, Ticket }
+import ./browsing { Place, Refusal, Ticket }
 import ./database { Database }
-import ./index { Cursor, Difference }
+import ./index { Difference }
 import ./listing { Id, Listing, Name }
 import ./script { Command, Direction, Search }
 import ./snapshots { Terms }
@@ -18,7 +18,7 @@ pub data Refused { reason: Text }
 type LatestPage {
   ticket: Ticket,
   secret: Secret,  // Its store's, since a restart may find another store in the folder.
-  place: Cursor,
+  place: Place,
   previous: Text?,
   next: Text?,
 }
@@ -33,6 +33,11 @@ pub fn run(command: Command, edit db: Database, edit visitors: Visitors) -> Text
   // Only a reset changes what an unexpired snapshot shows, and a refused command changes nothing.
   claim command is :reset_clock(_) or db.store.preserves(old db.store)
   claim if fails { identical(db, old db) and identical(visitors, old visitors) }
+
+  // These two only look.
+  claim if command is :changes(_) | :bookmark(_) {
+    identical(db, old db) and identical(visitors, old visitors)
+  }
 
   // Whatever it does can be saved.
   claim if (old db).is_savable() { db.is_savable() }
@@ -142,6 +147,7 @@ fn start_session(edit db: Database, search: Search) -> Ticket {
   }
 
   claim succeeds == (old db.store.now + search.terms.lifetime <= last_moment)
+  claim db.store.preserves(old db.store) and db.store.now == old db.store.now
 
   expires = db.store.now + search.terms.lifetime
   if expires > last_moment {
@@ -170,6 +176,15 @@ fn Visitors.token(self, name: Name, direction: Direction) -> Text {
 
 // Returns a visitor's latest page, or refuses it just as its tokens would be.
 fn Visitors.live_page(self, name: Name, db: Database) -> LatestPage {
+  claim if @pages.get(name) is some(latest)
+      and latest.secret == db.secret()
+      and db.store.now < latest.ticket.expires
+      and browsing.is_backed(latest.ticket, db.store) {
+    succeeds and result == latest
+  } else {
+    fails
+  }
+
   page = @pages.get(name) else fail Refused { reason: "{name} has no page" }
   if page.secret != db.secret() { fail Refused { reason: Refusal.invalid.message } }
   browsing.check(db.store, page.ticket) catch refusal { fail Refused { reason: refusal.message } }
@@ -194,13 +209,21 @@ fn Visitors.show(edit self, name: Name, ticket: Ticket, db: Database) -> Text {
 }
 
 fn Visitors.changes(self, name: Name, db: Database) -> Text {
+  // What's reported is the visitor's own search, from their snapshot to the current listings.
+  claim before report_differences(_, lines, _, since) {
+    @pages.get(name)?.ticket is some(held)
+      and since == held.snapshot
+      and lines == db.store.index.differences(held.snapshot, db.store.index.revision, held.filter)
+  }
+
   ticket = @live_page(name, db).ticket
   found = db.store.index.differences(ticket.snapshot, db.store.index.revision, ticket.filter)
   report_differences(name, found, "change", ticket.snapshot)
 }
 
 fn Visitors.refresh(edit self, name: Name, terms: Terms, edit db: Database) -> Text {
-  claim db.store.preserves(old db.store)
+  // It changes no earlier token's page, and brings none closer to expiring.
+  claim db.store.preserves(old db.store) and db.store.now == old db.store.now
 
   page = @live_page(name, db)
   (ticket, missed) = catch_up(edit db, page, terms)
@@ -210,10 +233,53 @@ fn Visitors.refresh(edit self, name: Name, terms: Terms, edit db: Database) -> T
 
 // Starts a session at this page's place. Returns its ticket, and the differences before that place.
 fn catch_up(edit db: Database, page: LatestPage, terms: Terms) -> (Ticket, List<Difference>) {
+  proved require browsing.is_backed(page.ticket, db.store), db.store.now < page.ticket.expires
+
+  // The search, the page size and the place are kept, and the snapshot is chosen as for `browse`.
+  claim if succeeds {
+    started = result.0
+    browsing.is_backed(started, db.store)
+      and started.filter == page.ticket.filter
+      and started.size == page.ticket.size
+      and started.cursor == page.place
+      and started.expires == db.store.now + terms.lifetime
+      and db.store.snapshots.get(started.snapshot)
+        == (old db).store.snapshot_for(terms, started.stamp)
+  }
+
+  // Just the differences before the place are reported, in order.
+  claim if succeeds {
+    index.are_in_order(result.1) and every line: Difference {
+      result.1.has(line)
+        == (db.store.index.differs_by(
+          line, page.ticket.snapshot, result.0.snapshot, page.ticket.filter,
+        ) and line.is_behind(page.place))
+    }
+  }
+
+  // Nothing slips behind a visitor untold: a match that has come or gone is ahead, or is reported.
+  claim if succeeds {
+    every listing: Listing {
+      had = (old db).store.index.finds(page.ticket.snapshot, page.ticket.filter, listing)
+      has = db.store.index.finds(result.0.snapshot, page.ticket.filter, listing)
+      had == has or result.0.cursor.faces(listing.position()) or any line in result.1 {
+        if has { line.brings(listing) } else { line.takes(listing) }
+      }
+    }
+  }
+
   search = Search { filter: page.ticket.filter, size: page.ticket.size, terms }
   ticket = Ticket { ..start_session(edit db, search), cursor: page.place }
   :at_or_after(place) = page.place else return (ticket, [])
   var missed = db.store.index.differences(page.ticket.snapshot, ticket.snapshot, ticket.filter)
+  prove every listing: Listing {
+    db.store.index.shows(page.ticket.snapshot, listing)
+      == (old db).store.index.shows(page.ticket.snapshot, listing)
+  }
+
+  proof index.differences_apply(
+    db.store.index, page.ticket.snapshot, ticket.snapshot, ticket.filter,
+  )
   missed.retain(difference => difference.is_before(place))
   (ticket, missed)
 }

@@ -10,6 +10,14 @@ pub spec fn Difference.takes(self, listing: Listing) -> Bool {
   self is :removed(was) | :changed(_, was) and was == listing
 }
 
+// Whether it names a listing that paging on from this place won't reach.
+pub spec fn Difference.is_behind(self, place: Cursor) -> Bool {
+  match self {
+    :added(listing) | :removed(listing) => not place.faces(listing.position())
+    :changed(now, was) => not (place.faces(now.position()) and place.faces(was.position()))
+  }
+}
+
 // One revision's matches, with the differences applied, are exactly the other's.
 pub proof fn differences_apply(index: Index, from: Revision, to: Revision, filter: Filter) {
   spec lines = index.differences(from, to, filter)
