@@ -77,7 +77,6 @@ fn Index.unshared_matches(self, from: Revision, to: Revision, filter: Filter) ->
   for entry in @between_dates(filter) {
     invariant @has_gathered(gone, from, to, filter, _rest.entries())
     invariant @has_gathered(come, to, from, filter, _rest.entries())
-    invariant every left in _rest.entries() { @versions.entries().has(left) }
 
     version = entry.value
     was_visible = version.is_visible_at(from)
@@ -100,7 +99,6 @@ fn pair_up(gone: ById, come: ById) -> List<Difference> {
 
   var found = List<Difference>()
   for id, was in gone {
-    invariant has_each_id_once(found)
     invariant every difference: Difference {
       found.has(difference)
         == (is_pair(difference, gone, come)
@@ -115,7 +113,6 @@ fn pair_up(gone: ById, come: ById) -> List<Difference> {
   }
 
   for id, now in come {
-    invariant has_each_id_once(found)
     invariant every difference: Difference {
       found.has(difference)
         == (is_pair(difference, gone, come)

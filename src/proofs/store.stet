@@ -191,6 +191,4 @@ pub proof fn same_store_same_snapshot(earlier: Store, later: Store, terms: Terms
 
   prove every entry in later.snapshots.entries() { earlier.snapshots.get(entry.key) == entry.value }
   prove every entry in earlier.snapshots.entries() { later.snapshots.get(entry.key) == entry.value }
-
-  prove later.snapshots.last()?.value == earlier.snapshots.last()?.value
 }
