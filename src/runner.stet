@@ -225,6 +225,9 @@ fn Visitors.refresh(edit self, name: Name, terms: Terms, edit db: Database) -> T
   // It changes no earlier token's page, and brings none closer to expiring.
   claim db.store.preserves(old db.store) and db.store.now == old db.store.now
 
+  // Once the new session has started, its page can't be refused.
+  claim if fails { identical(db, old db) and identical(self, old self) }
+
   page = @live_page(name, db)
   (ticket, missed) = catch_up(edit db, page, terms)
   report = report_differences(name, missed, "earlier change", page.ticket.snapshot)
