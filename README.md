@@ -3,7 +3,7 @@
 A store of concert listings whose pages stay steady while editors change them. Each visitor pages
 through a snapshot, by tokens that work forward, backward and across restarts until they expire.
 Visitors who arrive close together share a snapshot, and cleanup removes the versions that no
-unexpired snapshot sees.
+unexpired snapshot sees. A visitor can see what has changed, and catch up without losing their place.
 
 ## Running it
     stet build -o tmp/listings
@@ -74,7 +74,8 @@ real time, begin each batch with `clock now`.
 **A reset ends every session.** It's for a clock that was set too far ahead, since `clock` and `wait`
 never go back. It ends every snapshot, keeps just the current versions, and prints what it removed as
 `cleanup` does. No current listing changes. Every earlier token is refused from then on, whatever the
-clock says, so visitors have to `browse` again.
+clock says, so visitors have to `browse` again. Restoring a backup from before the reset may bring back
+its sessions, and another reset ends them.
 
 **A script is one batch,** unless `commit` or `restart` splits it. A batch is saved whole or not at
 all, and its answers are printed once it's saved. A program can keep one run open on a pipe, and end
@@ -103,6 +104,9 @@ cleanup rewrites, and a small head that says how much of the log counts (src/jou
 The whole store is in memory during a run. A million listings take 38 MB on disk and about 2 s to
 load from a script. A run on them starts in 0.3 to 2 s, and peaks at 300 to 700 MB. A page costs one
 search, and a step for each version that it passes over, so a rare city or artist is slow to find.
+`changes` walks the versions between the search's dates once (src/differences.stet), and `refresh` at
+most twice. Among a million listings, a rare artist takes 14 ms, `changes` 18 ms and `refresh` 18 to
+25 ms. If all million have changed, a report takes under 2 s, and the run peaks near 1 GB.
 
 ## What's proved
 **Browsing**
@@ -123,6 +127,22 @@ search, and a step for each version that it passes over, so a rare city or artis
 
 These stop at pages as values, and a restart in them replays a log that's held in memory. Printing a
 page, and finding a command's token and the store's key, are only tested.
+
+**Catching up**
+- The matches in a visitor's snapshot, with the differences that `changes` finds applied, are exactly
+  the current matches. Each difference is needed, no listing has two, and they go by date and then id
+  (src/proofs/differences.stet).
+- A refresh's session has the same search and page size, and its snapshot is chosen as for `browse`.
+  It finds just the differences whose old or new match is before the place, in order. So a match that
+  has come or gone is either among them, or lies at or after the place.
+- Paging to the end from a place gives each match from there on exactly once, in order, under the same
+  conditions as above. If there's none, the page has the last matches. Either way, that page leads back
+  or on just if a match lies on that side.
+- A refresh changes neither the clock nor what an unexpired snapshot shows, and cuts no snapshot's life
+  short. `changes` and `bookmark` change nothing.
+
+These stop at differences and pages as values. Remembering a visitor's latest page, taking their place
+from it, printing a report, and that a bookmark is for that very page, are only tested.
 
 **Editing and cleanup**
 - `put`, `move` and `delete` change just their own listing, and no other command changes any. No
@@ -160,8 +180,8 @@ rules.
 
 ## What's only tested
 - That the files hold what was committed: a batch survives whole or not at all through kills, power
-  cuts and disk failures, also in a reset or a cleanup that runs unasked, and runs take turns. These are
-  simulated.
+  cuts and disk failures, also in a refresh, a reset or a cleanup that runs unasked, and runs take turns.
+  These are simulated.
 - That an earlier build's files and tokens still work (src/earlier_build.tests).
 - That a visitor never misses an edit from an earlier run that's as old as their `fresh`.
 - That a restored backup never gives a token another snapshot's page, which rests on stamps not
@@ -169,7 +189,7 @@ rules.
 - That an altered or foreign token is refused, which rests on HMAC-SHA-256, and that only a store's
   owner can read its key.
 - Parsing and printing. The whole program is compared with a plain model on generated scripts that
-  span several runs, and test/large.py pages through a million listings.
+  span several runs, and test/large.py pages through a million listings and then catches up.
 
 ## What's checked at run time
 Each token's signature, the files' checksums, and that each change in a log is one that the store allows.
