@@ -228,6 +228,11 @@ fn Visitors.refresh(edit self, name: Name, terms: Terms, edit db: Database) -> T
   // Once the new session has started, its page can't be refused.
   claim if fails { identical(db, old db) and identical(self, old self) }
 
+  // With these, the proof of `run` needn't look inside.
+  claim if (old db).is_savable() { db.is_savable() }
+  claim db.store.reuses_no_number(old db.store)
+  claim every found: Listing { db.lists(found) == (old db).lists(found) }
+
   page = @live_page(name, db)
   (ticket, missed) = catch_up(edit db, page, terms)
   report = report_differences(name, missed, "earlier change", page.ticket.snapshot)
