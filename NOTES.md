@@ -1,7 +1,9 @@
 # Notes
 
 ## Open questions
-None.
+- Should a session from a build that matched case exactly start to ignore case? For now it doesn't, even
+  after a `refresh`. Its pages would change under the visitor, and matches would appear behind them
+  untold, against rules 1, 7, 11 and 13. Their next `browse` ignores case.
 
 ## Rules that must always hold
 1. When I page to the end, I get each matching listing in my snapshot exactly once, in order, even
@@ -23,6 +25,8 @@ None.
     paging to the end gives each match from my place on exactly once, in order.
 12. A refresh, mine or anyone's, never changes what an earlier token shows, or when it expires.
 13. My bookmark gives the same page, with the same ways forward and back, until its session ends.
+14. However I capitalize a city or an artist in `browse`, I get the same listings in the same order.
+15. A search never finds a name that differs from mine by more than case.
 
 ## Other rules
 - All of a session's tokens expire at one time, which is fixed when it starts. Paging doesn't extend it.
@@ -47,6 +51,9 @@ None.
 - A mistake ends a run at once. With `--require-commit`, its message also says that no `commit` came
   before it, since the line may have been cut short. A line that isn't UTF-8 is a mistake, even if it's
   a comment that was cut in the middle of a character.
+- A listing is kept and printed as its editor wrote it, so correcting `OSLO` to `Oslo` is reported as
+  `changed`.
+- Case counts in visitors' names, commands and the names of options. `ann` and `Ann` are two visitors.
 - A search with no matches has one empty page, and no tokens.
 - A damaged store is refused and left as it is. Nothing repairs it.
 - A run that's open stops at its next write if head has changed or the log has got shorter, as after a
