@@ -63,4 +63,4 @@
   snapshots for long enough, and refuses the rest.
 - Once a snapshot has been opened with a stamp, a build from before there were stamps refuses the
   store as damaged, and leaves it as it is.
-- A build from before `refresh` refuses a refreshed page's bookmark, unless the place was at the start.
+- A build from before searches ignored case refuses every token that this one gives out.

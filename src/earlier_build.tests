@@ -8,6 +8,7 @@ import ./printed { token_in, without_tokens }
 const first = embed "earlier_build/first/"      // This log has only been added to.
 const second = embed "earlier_build/second/"    // A cleanup has rewritten this one.
 const stamped = embed "earlier_build/stamped/"  // Those two are from before snapshots had stamps.
+const exact = embed "earlier_build/exact/"      // All four are from before searches ignored case.
 
 // Ann's tokens have every part of a filter, and Bo's has none.
 const ann_next = "479PabQdWQScvdnUhS6hlq850Q35_PoBhGEKuBX6boaMGZVRGY9RSFRoZSBPd2xzR1Ryb21zw7jBp2ZiGZJRAx4BtL9qemQGAg"
@@ -20,6 +21,12 @@ const stamped_next =
 // The first build with `refresh` resumed that, and ran `refresh ann fresh=1m ttl=1h`.
 const refreshed_bookmark =
   "N6oboiZ-E28HhffihsYNLqGWrznRDfn8-h8XJqr7P7B0VQGEYQq4Ffpuhozg4ODgwV5VYhmSUQIeALS_anpkBgE"
+
+const exact_next =
+  "zkF81ADXfT5ZZlPlhsYNLqGWrznRDfn8-h_wQjCxSfYvNQGEYQq4Ffpuhozg4ERLaXRlRE9zbG_Bp2ZiGY9RAhsA6aQ1AQ"
+
+const exact_bookmark =
+  "IN8bhuD5kdJe13PThsYNLqGWrznRDfn8-h_wQjCxSfYvNQGEYQq4Ffpuhozg4ERLaXRlRE9zbG_A9GEbAOmkNQE"
 
 fn with_earlier_store(is_rewritten: Bool, scene: fn()) {
   scenarios.run(main.main, autostart: false, () => {
@@ -135,5 +142,30 @@ test "a reset ends an earlier build's tokens, and keeps its listings" with scena
       line 2 refused: the token isn't one that this store gave out
 
       """
+  })
+}
+
+test "a session that matched case exactly still does, until its visitor browses" with scenarios {
+  heading = "ann: snapshot 1, expires in 15m0s\n"
+  first_page = "{heading}  2 2027-03-02 Oslo Kite\n  next\n"
+  last_page = "{heading}  4 2027-03-04 Oslo Kite\n  prev\n"
+  scenarios.run(main.main, autostart: false, () => {
+    for (name, contents) in exact { scenarios.write_file("db/{name}", contents) }
+    expect run("resume ann {exact_bookmark}\nnext ann").stdout == first_page + last_page
+    expect run("resume ann {exact_next}\nprev ann").stdout == last_page + first_page
+
+    expect run("put 1 2027-03-01 Oslo Kite").exit_code == 0
+    expect run("resume ann {exact_next}\nchanges ann\nrefresh ann").stdout == last_page + """
+      ann: 1 change since snapshot 1
+        added 1 2027-03-01 Oslo Kite
+      ann: 1 earlier change since snapshot 1
+        added 1 2027-03-01 Oslo Kite
+      ann: snapshot 2, expires in 15m0s
+        4 2027-03-04 Oslo Kite
+        prev
+
+      """
+    expect run("resume ann {exact_next}\nbrowse ann city=Oslo from=2027-03-05").stdout
+      == "{last_page}ann: snapshot 2, expires in 15m0s\n  5 2027-03-05 oslo Kite\n"
   })
 }

@@ -1,5 +1,6 @@
 // Concert listings, and the order in which they're shown.
 import time { Date }
+import unicode
 
 pub type Id = Int where it >= 0
 
@@ -18,18 +19,30 @@ pub type Position = (Date, Id)
 pub fn Listing.position(self) -> Position { (@date, @id) }
 
 // What a visitor is looking for. Both dates are included, and a part that's none matches anything.
-pub data Filter { city: Name? = none, artist: Name? = none, from: Date? = none, to: Date? = none }
+pub data Filter {
+  city: Name? = none,
+  artist: Name? = none,
+  from: Date? = none,
+  to: Date? = none,
+
+  // `browse` always sets this. An earlier build's tokens lack it, and so keep the pages they had.
+  ignores_case: Bool = false,
+}
+
+fn Filter.is_same_name(self, wanted: Str, found: Str) -> Bool {
+  if @ignores_case { unicode.equals_no_case(wanted, found) } else { wanted == found }
+}
 
 pub fn Filter.matches(self, listing: Listing) -> Bool {
   // The claims about pages all call this. A listing is left out only for one of these reasons.
   claim result
-    == not ((@city is some(city) and listing.city != city)
-      or (@artist is some(artist) and listing.artist != artist)
+    == not ((@city is some(city) and not @is_same_name(city, listing.city))
+      or (@artist is some(artist) and not @is_same_name(artist, listing.artist))
       or (@from is some(first) and listing.date < first)
       or (@to is some(last) and listing.date > last))
 
-  (@city is none or @city == listing.city)
-    and (@artist is none or @artist == listing.artist)
+  (@city is not some(city) or @is_same_name(city, listing.city))
+    and (@artist is not some(artist) or @is_same_name(artist, listing.artist))
     and (@from is not some(first) or first <= listing.date)
     and (@to is not some(last) or listing.date <= last)
 }

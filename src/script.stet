@@ -30,7 +30,12 @@ pub type Command =
   | status
 
 pub type Direction = next | previous
-pub data Search { filter: Filter = Filter {}, size: PageSize = 10, terms: Terms = Terms {} }
+
+pub data Search {
+  filter: Filter = Filter { ignores_case: true },
+  size: PageSize = 10,
+  terms: Terms = Terms {},
+}
 
 pub data Mistake { message: Text }
 

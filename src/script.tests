@@ -17,7 +17,13 @@ test "browse takes its options in any order, and has defaults" {
     "browse ann ttl=1h to=2027-03-09 size=3 artist='a=b c' fresh=0s from=2027-03-02 city=Oslo"
   )
     == :command(:browse("ann", Search {
-      filter: Filter { city: "Oslo", artist: "a=b c", from: march(2), to: march(9) },
+      filter: Filter {
+        city: "Oslo",
+        artist: "a=b c",
+        from: march(2),
+        to: march(9),
+        ignores_case: true,
+      },
       size: 3,
       terms: Terms { max_age: 0s, lifetime: 1h },
     }))
