@@ -11,8 +11,21 @@ type Few = Int where 0 <= it <= 2
 type Id = Int where 0 <= it <= 4
 type Shift = Int where -2 <= it <= 9
 type Visitor = ann | bo
-type City = oslo | bergen
-type Artist = aurora | sigrid
+
+// Two spellings differ only by case if they have the same number.
+table City         | written: Str | number: Int {
+  tromso           | "Tromsø"     | 0
+  unaccented       | "Tromso"     | 1
+  capitals         | "TROMSØ"     | 0
+  unaccented_small | "tromso"     | 1
+}
+
+table Artist      | written: Str | number: Int {
+  nikos           | "Νίκος"      | 0
+  sigrid          | "Sigrid"     | 1
+  nikos_capitals  | "ΝΊΚΟΣ"      | 0
+  sigrid_capitals | "SIGRID"     | 1
+}
 
 data Search { size: Few, city: City?, artist: Artist?, from: Few?, to: Few?, fresh: Few, ttl: Few }
 
@@ -89,7 +102,15 @@ const mistyped_seconds = 180 * 365 * 24 * 60 * 60
 
 fn date(day: Int) -> Text { "2027-03-0{day + 1}" }
 
-fn Row.line(self) -> Text { "{@id} {date(@day)} {@city.name} {@artist.name}" }
+fn quoted(name: Str) -> Text {
+  if name.is_ascii() { name } else { "'{name}'" }
+}
+
+fn Row.details(self) -> Text {
+  "{date(@day)} {quoted(@city.written)} {quoted(@artist.written)}"
+}
+
+fn Row.line(self) -> Text { "{@id} {@details()}" }
 
 fn Row.place(self) -> (Int, Int) { (@day, @id) }
 
@@ -98,8 +119,8 @@ fn ttl_seconds(ttl: Few) -> Int { 1 + 2 * ttl }
 fn Search.matches_in(self, rows: [Row]) -> List<Row> {
   rows
     .filter(
-      row => (@city else row.city) == row.city
-        and (@artist else row.artist) == row.artist
+      row => (@city else row.city).number == row.city.number
+        and (@artist else row.artist).number == row.artist.number
         and (@from else 0) <= row.day <= (@to else 2)
     )
     .sorted_by(row => row.place())
@@ -116,7 +137,7 @@ fn changes_between(earlier: [Row], later: [Row]) -> List<Change> {
       ([was], []) => Change { rows: [was], line: "removed {was.line()}" }
       ([was], [now]) if was.line() != now.line() => Change {
         rows: [now, was],
-        line: "changed {now.line()} was {date(was.day)} {was.city.name} {was.artist.name}",
+        line: "changed {now.line()} was {was.details()}",
       }
       else => continue
     })
@@ -141,8 +162,8 @@ fn Model.replace_row(edit self, id: Int, row: Row?) {
 fn Model.browse(edit self, visitor: Visitor, search: Search) {
   ttl = ttl_seconds(search.ttl)
   var line = "browse {visitor.name} size={search.size + 1} fresh={search.fresh}s ttl={ttl}s"
-  if search.city is some(city) { line.add(" city={city.name}") }
-  if search.artist is some(artist) { line.add(" artist={artist.name}") }
+  if search.city is some(city) { line.add(" city={city.written}") }
+  if search.artist is some(artist) { line.add(" artist={artist.written}") }
   if search.from is some(day) { line.add(" from={date(day)}") }
   if search.to is some(day) { line.add(" to={date(day)}") }
   @script.push(line)
@@ -422,7 +443,9 @@ fn compare(steps: [Step]) {
   scenarios.run(main.main, autostart: false, () => {
     var model = Model {}
     for id in 0..=4 {
-      model.take_step(:put(id, id % 2, City.all[Int(id == 2)], Artist.all[Int(id == 3)]))
+      city = [City.tromso, :capitals, :unaccented, :tromso, :capitals][id]
+      artist = [Artist.nikos, :nikos, :nikos_capitals, :sigrid, :nikos_capitals][id]
+      model.take_step(:put(id, id % 2, city, artist))
     }
 
     for step in steps { model.take_step(step) }
