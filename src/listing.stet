@@ -30,8 +30,13 @@ pub data Filter {
 }
 
 fn Filter.is_same_name(self, wanted: Str, found: Str) -> Bool {
-  if @ignores_case { unicode.equals_no_case(wanted, found) } else { wanted == found }
+  if not @ignores_case { return wanted == found }
+
+  // Folding a long start that many names share is slow, and the last letter rules most of them out.
+  last_letter(wanted) == last_letter(found) and unicode.equals_no_case(wanted, found)
 }
+
+fn last_letter(name: Str) -> Char? { unicode.fold_char(try name.chars.next_back()) }
 
 pub fn Filter.matches(self, listing: Listing) -> Bool {
   // The claims about pages all call this. A listing is left out only for one of these reasons.

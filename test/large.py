@@ -80,3 +80,8 @@ removed, status = run(script + ["clock reset 1970-01-01T00:00:00Z", "status"])[1
 assert removed == f"removed {len(moved):,} versions and 1 snapshot", removed
 assert status.startswith(f"{LISTINGS:,} listings in {LISTINGS:,} versions at 1970-01-01"), status
 assert store_bytes() < loaded_bytes * 1.01, "the reset didn't give the space back"
+
+# A rare artist is found at both ends of the million, however the name is capitalized.
+rare = ["0 2026-12-31 OSLO 'Νίκος'", "1 2028-01-01 Oslo 'ΝΊΚΟΣ'"]
+page = run([f"put {line}" for line in rare] + ["browse cy city=oslo artist=νίκος"])[1:]
+assert page == [f"  {line}" for line in rare], page
