@@ -1,6 +1,9 @@
 // Concert listings, and the order in which they're shown.
+part proofs/listing
+
 import time { Date }
 import unicode
+import unicode/forms
 
 pub type Id = Int where it >= 0
 
@@ -29,14 +32,38 @@ pub data Filter {
   ignores_case: Bool = false,
 }
 
+// Whether these match one letter for one letter, by Unicode's simple case folding.
+pub spec fn are_same_but_for_case(a: [Char], b: [Char]) -> Bool {
+  a.size == b.size
+    and every at in 0..a.size { unicode.fold_char(a[at]) == unicode.fold_char(b[at]) }
+}
+
 fn Filter.is_same_name(self, wanted: Str, found: Str) -> Bool {
+  claim result
+    == if @ignores_case {
+      are_same_but_for_case(wanted.char_list(), found.char_list())
+    } else {
+      wanted == found
+    }
+
+  proof folds_each_letter(wanted, found)
   if not @ignores_case { return wanted == found }
 
   // Folding a long start that many names share is slow, and the last letter rules most of them out.
   last_letter(wanted) == last_letter(found) and unicode.equals_no_case(wanted, found)
 }
 
-fn last_letter(name: Str) -> Char? { unicode.fold_char(try name.chars.next_back()) }
+fn last_letter(name: Str) -> Char? {
+  claim result == name.char_list().last().map(letter => unicode.fold_char(letter))
+
+  var rest = name
+  last = try rest.next_back()
+  proof utf8_chars_cut(name, rest.size)
+  prove utf8_chars(name[rest.size..]) == [Int(last)]
+  prove utf8_chars(name) == name.char_list().map(letter => Int(letter))
+  prove name.char_list().last() == last
+  unicode.fold_char(last)
+}
 
 pub fn Filter.matches(self, listing: Listing) -> Bool {
   // The claims about pages all call this. A listing is left out only for one of these reasons.
@@ -45,6 +72,15 @@ pub fn Filter.matches(self, listing: Listing) -> Bool {
       or (@artist is some(artist) and not @is_same_name(artist, listing.artist))
       or (@from is some(first) and listing.date < first)
       or (@to is some(last) and listing.date > last))
+
+  // No search, not even an earlier build's, finds a name that differs by more than case.
+  claim if result and @city is some(city) {
+    are_same_but_for_case(city.char_list(), listing.city.char_list())
+  }
+
+  claim if result and @artist is some(artist) {
+    are_same_but_for_case(artist.char_list(), listing.artist.char_list())
+  }
 
   (@city is not some(city) or @is_same_name(city, listing.city))
     and (@artist is not some(artist) or @is_same_name(artist, listing.artist))
