@@ -88,5 +88,21 @@ pub fn Filter.matches(self, listing: Listing) -> Bool {
     and (@to is not some(last) or listing.date <= last)
 }
 
+// Whether these are one search that ignores case, with its names capitalized in two ways.
+pub spec fn Filter.is_recapitalized_as(self, other: Filter) -> Bool {
+  @ignores_case
+    and other == Filter { ..self, city: other.city, artist: other.artist }
+    and is_recapitalized(@city, other.city)
+    and is_recapitalized(@artist, other.artist)
+}
+
+spec fn is_recapitalized(name: Name?, other: Name?) -> Bool {
+  if name is some(a) and other is some(b) {
+    are_same_but_for_case(a.char_list(), b.char_list())
+  } else {
+    name is none and other is none
+  }
+}
+
 expect Name.of("Sigur Rós") is not none
 expect Name.of(each("", "  ", "two\nlines", "a\ttab")) is none

@@ -93,6 +93,25 @@ pub fn Index.page(
   page
 }
 
+// However a search is capitalized, each of its pages has the same listings in the same order.
+pub proof fn capitals_change_no_page(
+  index: Index,
+  revision: Revision,
+  a: Filter,
+  b: Filter,
+  cursor: Cursor,
+  size: PageSize,
+) {
+  require a.is_recapitalized_as(b)
+  claim index.page(revision, a, cursor, size) == index.page(revision, b, cursor, size)
+
+  prove every listing: Listing { a.matches(listing) == b.matches(listing) }
+
+  spec entries = index.walk_from(cursor, a).remaining()
+  prove entries == index.walk_from(cursor, b).remaining()
+  prove matches_in(entries, revision, a) == matches_in(entries, revision, b)
+}
+
 type Entry = sorted.Entry<Key, Version>
 
 // Returns the versions between the filter's dates that the cursor faces, the nearest first.

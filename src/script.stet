@@ -60,6 +60,8 @@ table Verb | operands: Str {
 }
 
 pub fn parse(line: [u8]) -> Line {
+  claim if succeeds and result is :command(:browse(_, search)) { search.filter.ignores_case }
+
   text = line.utf8() else fail Mistake { message: "the line isn't UTF-8" }
   words = shlex.split(text, skip_comments: true)
     else fail Mistake { message: "a quote or an escape isn't finished" }
