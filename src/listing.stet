@@ -59,9 +59,6 @@ fn last_letter(name: Str) -> Char? {
   var rest = name
   last = try rest.next_back()
   proof utf8_chars_cut(name, rest.size)
-  prove utf8_chars(name[rest.size..]) == [Int(last)]
-  prove utf8_chars(name) == name.char_list().map(letter => Int(letter))
-  prove name.char_list().last() == last
   unicode.fold_char(last)
 }
 

@@ -108,7 +108,6 @@ pub proof fn capitals_change_no_page(
   prove every listing: Listing { a.matches(listing) == b.matches(listing) }
 
   spec entries = index.walk_from(cursor, a).remaining()
-  prove entries == index.walk_from(cursor, b).remaining()
   prove matches_in(entries, revision, a) == matches_in(entries, revision, b)
 }
 
