@@ -49,10 +49,17 @@ A line has one command. Words are quoted as in a shell, and `#` begins a comment
 | Option of `browse` | Default | Meaning |
 |-|-|-|
 | `size` | 10 | Listings on a page |
-| `city`, `artist` | any | Has to match exactly |
+| `city`, `artist` | any | The whole name has to match, in any case |
 | `from`, `to` | any | The first and last dates |
 | `fresh` | 30s | Join the newest snapshot if it was current less than this long ago. With 0s, see every edit |
 | `ttl` | 15m | How long the session's tokens work |
+
+**A search ignores case, and nothing else.** It works in every alphabet, one letter for one letter, by
+Unicode's simple case folding. `TROMSØ` finds `Tromsø`, and `ΝΊΚΟΣ` finds `Νίκος`, but `GIESSEN` doesn't
+find `Gießen`, and Turkish `İ` and `ı` match only themselves. The whole name has to match, and accents
+and spaces count, so `bjork` doesn't find `Björk`, and `owls` doesn't find `The Owls`. An accent that's
+typed as a character of its own doesn't match an accented letter. A session from a build that matched
+case exactly still does, even after a `refresh`, so that its pages stay steady. A new `browse` ignores case.
 
 **`changes` covers the visitor's whole search,** and alters nothing. It prints a count, and then a line
 for each listing that's `added`, `removed` or `changed`, by date and then id. One that has left the
@@ -105,8 +112,9 @@ The whole store is in memory during a run. A million listings take 38 MB on disk
 load from a script. A run on them starts in 0.3 to 2 s, and peaks at 300 to 700 MB. A page costs one
 search, and a step for each version that it passes over, so a rare city or artist is slow to find.
 `changes` walks the versions between the search's dates once (src/differences.stet), and `refresh` at
-most twice. Among a million listings, a rare artist takes 14 ms, `changes` 18 ms and `refresh` 18 to
-25 ms. If all million have changed, a report takes under 2 s, and the run peaks near 1 GB.
+most twice. Among a million listings, a rare artist takes 17 to 34 ms, or up to 85 ms if all the names share
+its first dozen letters and its last. `changes` takes 18 ms and `refresh` 18 to 25 ms. If all million
+have changed, a report takes under 2 s, and the run peaks near 1 GB.
 
 ## What's proved
 **Browsing**
@@ -116,6 +124,10 @@ most twice. Among a million listings, a rare artist takes 14 ms, `changes` 18 ms
   get a page refused, so long as the clock isn't reset (src/proofs/browsing.stet).
 - A session has the filter, page size and life that its visitor asked for, on every page. A filter
   leaves out just the listings with another city or artist, or outside its dates.
+- Every `browse` ignores case. It takes two names for the same just if they match one letter for one
+  letter, apart from case, and no search finds a name that differs by more (src/listing.stet).
+- However a search's city and artist are capitalized, each of its pages in a snapshot has the same
+  listings in the same order (src/paging.stet).
 - Every page but the farthest is full, no token leads past the last match, and a visitor who has turned
   a page can turn back.
 - An expired token gets no page, and a page only comes from a snapshot with the token's stamp.
@@ -126,7 +138,8 @@ most twice. Among a million listings, a rare artist takes 14 ms, `changes` 18 ms
 - A token reads back as it was written, and is only accepted if all of it is signed.
 
 These stop at pages as values, and a restart in them replays a log that's held in memory. Printing a
-page, and finding a command's token and the store's key, are only tested.
+page, reading a search's names from a script, and finding a command's token and the store's key, are
+only tested. Which letters are cases of one another is taken from Stet's Unicode tables.
 
 **Catching up**
 - The matches in a visitor's snapshot, with the differences that `changes` finds applied, are exactly
@@ -182,7 +195,8 @@ rules.
 - That the files hold what was committed: a batch survives whole or not at all through kills, power
   cuts and disk failures, also in a refresh, a reset or a cleanup that runs unasked, and runs take turns.
   These are simulated.
-- That an earlier build's files and tokens still work (src/earlier_build.tests).
+- That an earlier build's files and tokens still work, and that its sessions still match case exactly
+  (src/earlier_build.tests).
 - That a visitor never misses an edit from an earlier run that's as old as their `fresh`.
 - That a restored backup never gives a token another snapshot's page, which rests on stamps not
   being drawn twice.
