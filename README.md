@@ -117,29 +117,34 @@ its first dozen letters and its last. `changes` takes 18 ms and `refresh` 18 to 
 have changed, a report takes under 2 s, and the run peaks near 1 GB.
 
 ## What's proved
+The proofs cover the engine. Reading a command and its options, and printing its answer, are only
+tested. So is the code between a visitor's command and the engine, which hands over their search, their
+token or their latest page, and takes back the page, report or bookmark.
+
 **Browsing**
 - A visitor who pages to the end gets each matching listing in their snapshot exactly once, in order,
   even when dates tie, and nothing else. Paging backward gets the earlier ones in the same way. That
-  holds whatever edits, visitors, cleanups and restarts come between the pages, and only expiry can
-  get a page refused, so long as the clock isn't reset (src/proofs/browsing.stet).
-- A session has the filter, page size and life that its visitor asked for, on every page. A filter
+  holds whatever edits, visitors, cleanups and restarts come between the pages. Only expiry or a reset
+  gets a page refused (src/proofs/browsing.stet).
+- A session keeps the search, page size and expiry that it started with, on every page. A search
   leaves out just the listings with another city or artist, or outside its dates.
-- Every `browse` ignores case. It takes two names for the same just if they match one letter for one
-  letter, apart from case, and no search finds a name that differs by more (src/listing.stet).
+- Every `browse` ignores case. Two names match if they're the same letter for letter, apart from case,
+  and no search finds a name that differs by more (src/listing.stet).
 - However a search's city and artist are capitalized, each of its pages in a snapshot has the same
   listings in the same order (src/paging.stet).
-- Every page but the farthest is full, no token leads past the last match, and a visitor who has turned
-  a page can turn back.
+- A page only leads farther if it's full and another match lies that way. A visitor who has turned a
+  page can turn back.
 - An expired token gets no page, and a page only comes from a snapshot with the token's stamp.
 - A new visitor gets the current listings, or an unexpired snapshot that was current more recently
-  than their `fresh`. No snapshot is opened while the newest would do. They never miss an edit of
-  this run that's as old as their `fresh`, and a restart doesn't change which snapshot they get.
+  than their `fresh`. No snapshot is opened while the newest would do, and a restart doesn't change
+  which one they get.
+- A new visitor sees every edit that's at least as old as their `fresh`. That's proved for the edits
+  since the run began or last restarted.
 - A visitor never makes a snapshot last longer than their own tokens.
 - A token reads back as it was written, and is only accepted if all of it is signed.
 
-These stop at pages as values, and a restart in them replays a log that's held in memory. Printing a
-page, reading a search's names from a script, and finding a command's token and the store's key, are
-only tested. Which letters are cases of one another is taken from Stet's Unicode tables.
+A restart in these proofs reads the log from memory, and not from a file. Stet's Unicode tables are
+trusted to say which letters differ only by case.
 
 **Catching up**
 - The matches in a visitor's snapshot, with the differences that `changes` finds applied, are exactly
@@ -149,19 +154,19 @@ only tested. Which letters are cases of one another is taken from Stet's Unicode
   It finds just the differences whose old or new match is before the place, in order. So a match that
   has come or gone is either among them, or lies at or after the place.
 - Paging to the end from a place gives each match from there on exactly once, in order, under the same
-  conditions as above. If there's none, the page has the last matches. Either way, that page leads back
-  or on just if a match lies on that side.
+  conditions as above. If there's none, the page has the last matches. Either way, that page has a
+  `prev` or a `next` exactly when a match lies on that side.
 - A refresh changes neither the clock nor what an unexpired snapshot shows, and cuts no snapshot's life
   short. `changes` and `bookmark` change nothing.
 
-These stop at differences and pages as values. Remembering a visitor's latest page, taking their place
-from it, printing a report, and that a bookmark is for that very page, are only tested.
+It's only tested that a refresh takes its place from the visitor's latest page, that a bookmark gives
+that same page, and that all three commands work until the session ends and are refused afterward.
 
 **Editing and cleanup**
 - `put`, `move` and `delete` change just their own listing, and no other command changes any. No
   command but a reset changes what an unexpired snapshot shows, and a refused one changes nothing.
-- `wait`, `clock TIME` and `clock reset TIME` move the clock just where they say, and only `clock now`
-  and `clock reset now` move it otherwise.
+- Only `wait` and the `clock` commands move the clock. Given a duration or a time, they move it exactly
+  as told, or are refused. When `wait` and `clock TIME` are refused, and what `now` is, are only tested.
 - `cleanup` keeps exactly the current versions and those that unexpired snapshots see. The cleanup that
   runs unasked changes no page or listing. When that one runs, what it removes, and the counts that
   `cleanup` prints, are only tested.
@@ -174,22 +179,21 @@ from it, printing a report, and that a bookmark is for that very page, are only 
   cleanups, restarts and further resets follow. That leaves out restoring a backup from before the
   reset, which brings back its sessions.
 
-The time that `clock reset now` picks, the counts that a reset prints, and that it takes the old
-versions out of the files, are only tested.
+The counts that a reset prints, and that it takes the old versions out of the files, are only tested.
 
 **Saving**
 - After a commit, the log's bytes rebuild the store, whether they were added to or rewritten. Replaying
   them always succeeds, and gives the same clock, versions and snapshots (src/contents.stet says what
   a log means).
-- A batch runs as many commands as it has, and then commits, before any answer is printed. Unless it
-  ends with `commit`, it closes the store first too. Only opening a store and committing write files.
-- With `--require-commit`, a batch that has commands only runs if it was read as ending with `commit`
-  or `restart`. Reading the option and the script is only tested, on scripts cut off at any byte.
+- A batch is run and saved before any answer is printed. Unless it ends with `commit`, the store is
+  closed before printing too. That its commands run once each, in order, is only tested.
+- Files are only written when a store is opened or a batch is saved.
+- With `--require-commit`, a batch's commands only run if it was read as ending with `commit` or
+  `restart`. Finding where a batch ends is only tested, on scripts cut off at any byte.
 - A write adds its bytes, syncs them, and then saves a head with the log's new size and checksum.
 
-These stop at the calls to the disk, and that a head is saved durably is only tested. They take it
-that a run reads the bytes that the last commit wrote, and that the log was written by this build's
-rules.
+These proofs assume that a run reads back the bytes that the last commit wrote, and that the log was
+written by this build's rules.
 
 ## What's only tested
 - That the files hold what was committed: a batch survives whole or not at all through kills, power
@@ -197,7 +201,7 @@ rules.
   These are simulated.
 - That an earlier build's files and tokens still work, and that its sessions still match case exactly
   (src/earlier_build.tests).
-- That a visitor never misses an edit from an earlier run that's as old as their `fresh`.
+- That `fresh` also holds for the edits from an earlier run, or from before a `restart`.
 - That a restored backup never gives a token another snapshot's page, which rests on stamps not
   being drawn twice.
 - That an altered or foreign token is refused, which rests on HMAC-SHA-256, and that only a store's
