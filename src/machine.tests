@@ -1,0 +1,55 @@
+// Helpers for tests that do to the simulated machine what an operator does from a shell.
+import file_details
+import io
+import server/scenarios { CommandResult, HostProcess, becomes_true, run_command, start_command }
+
+pub const aurora = "1 2027-03-01 Oslo Aurora"
+pub const sigrid = "2 2027-03-02 Oslo Sigrid"
+pub const kygo = "3 2027-03-03 Bergen Kygo"
+
+pub fn put(store: Str, listing: Str) {
+  expect run_command(store, input: "put {listing}") == CommandResult {}
+}
+
+// Returns the current listings, of those with the ids from 1 to 3.
+pub fn listings_in(store: Str) -> List<Text> {
+  result = run_command(store, input: "get 1\nget 2\nget 3")
+  expect result.stderr == ""
+  result.stdout.lines().filter(line => not line.contains("refused")).map(line => "{line}")
+}
+
+// Starts a run on a pipe, and waits until it has answered this batch.
+pub fn open_run(store: Str, batch: Str) -> HostProcess {
+  process = start_command(store)
+  process.type_text(batch)
+  expect becomes_true(1m, () => process.stdout() != "")
+  process
+}
+
+// Sends a run the rest of its script, and returns how it ends, and what it prints from now on.
+pub fn finish(process: HostProcess, script: Str) -> CommandResult {
+  printed = process.stdout().size
+  process.type_text(script)
+  process.close_input()
+  exit_code = process.wait_for_exit(1m) else panic("the run didn't end")
+  CommandResult { exit_code, stdout: process.stdout()[printed..], stderr: process.stderr() }
+}
+
+pub fn copy_folder(from: Path, to: Path) {
+  scenarios.main_host().run_function(() => {
+    io.make_folders(to)
+    for name in io.list_names(from) { io.copy_file("{from}/{name}", "{to}/{name}") }
+  })
+}
+
+pub fn move(from: Path, to: Path) { scenarios.main_host().run_function(() => io.rename(from, to)) }
+
+pub fn remove(path: Path) { scenarios.main_host().run_function(() => io.remove_tree(path)) }
+
+// Makes a symbolic link, or switches the one that's there.
+pub fn link(target: Path, at: Path) {
+  scenarios.main_host().run_function(() => {
+    io.remove(at)
+    file_details.make_symlink(target, at)
+  })
+}
