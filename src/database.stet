@@ -124,6 +124,9 @@ pub fn Database.reset_clock(edit self, time: Moment) {
 pub fn Database.commit(edit self) {
   claim if succeeds and (old self).is_savable() { @store.is_saved_as(@saved()) }
 
+  // Even with nothing to save, it only succeeds if the files are still this store's.
+  claim if succeeds { Journal.check_files returned _ }
+
   // The cleanup that runs unasked changes no page, and no current listing.
   claim @store.preserves(old @store) and @store.now == old @store.now
   claim every listing: Listing { @lists(listing) == (old self).lists(listing) }

@@ -35,6 +35,9 @@ pub fn finish(process: HostProcess, script: Str) -> CommandResult {
   CommandResult { exit_code, stdout: process.stdout()[printed..], stderr: process.stderr() }
 }
 
+// Returns the bytes of every file on the machine.
+pub fn all_files() -> Map<Text, List<u8>> { scenarios.main_host().edit_disk(disk => copy disk.files) }
+
 pub fn copy_folder(from: Path, to: Path) {
   scenarios.main_host().run_function(() => {
     io.make_folders(to)
@@ -46,10 +49,10 @@ pub fn move(from: Path, to: Path) { scenarios.main_host().run_function(() => io.
 
 pub fn remove(path: Path) { scenarios.main_host().run_function(() => io.remove_tree(path)) }
 
-// Makes a symbolic link, or switches the one that's there.
+// Makes a symbolic link, or switches the one that's there in one step.
 pub fn link(target: Path, at: Path) {
   scenarios.main_host().run_function(() => {
-    io.remove(at)
-    file_details.make_symlink(target, at)
+    file_details.make_symlink(target, "new_link")
+    io.rename("new_link", at)
   })
 }

@@ -1,7 +1,9 @@
 // What a run does when its store is replaced, moved or removed.
-import server/scenarios { CommandResult, run_command }
+import sim
+import server/scenarios { CommandResult, run_command, start_command }
 import ./machine {
-  aurora, copy_folder, finish, kygo, link, listings_in, move, open_run, put, remove,
+  all_files, aurora, copy_folder, finish, kygo, link, listings_in, move, open_run, put, remove,
+  sigrid,
 }
 import ./main
 
@@ -43,5 +45,108 @@ test "after a restart, it opens the copy" with scenarios {
     replace_with_copy(store)
     put(store, kygo)
     expect finish(first, "get 3\ncommit\n") == CommandResult { stdout: "{kygo}\ncommitted\n" }
+  })
+}
+
+// The ways in which the store that's named current can be taken from a run.
+type Loss =
+  | replaced
+  | swapped_for_another
+  | overwritten
+  | moved
+  | removed
+  | emptied
+  | link_switched
+  | link_removed
+
+fn Loss.happen(self) {
+  match self {
+    :replaced => replace_with_copy("shows")
+    :swapped_for_another => {
+      move("shows", "away")
+      put("shows", kygo)
+    }
+    :overwritten => {
+      put("other", kygo)
+      copy_folder("other", "shows")
+    }
+    :moved => move("shows", "away")
+    :removed => remove("shows")
+    :emptied => for name in ["head", "log.a"] { remove("shows/{name}") }
+    :link_switched => replace_with_copy("current")
+    :link_removed => remove("current")
+  }
+}
+
+// A batch of each kind: one that reads, edits, opens a snapshot, cleans up, is refused or is empty.
+const batches: List<Text> = [
+  "get 1\n",
+  "put {sigrid}\ncommit\n",
+  "browse ann\nrestart\n",
+  "cleanup\ncommit\n",
+  "delete 9\ncommit\n",
+  "commit\n",
+  "restart\n",
+]
+
+test "however a run loses its store, its next batch is neither saved nor answered" with scenarios {
+  (loss, batch) = (each(Loss.all), each(batches))
+  with_shows(() => {
+    process = open_run("current", "commit\n")
+    loss.happen()
+    files = all_files()
+
+    result = finish(process, batch)
+    expect result.exit_code == 3 and result.stdout == "" and result.stderr.contains("was changed")
+    expect all_files() == files
+  })
+}
+
+test "a run goes on if its store has only been copied, or has been put back" with scenarios {
+  with_shows(() => {
+    process = open_run("current", "commit\n")
+    copy_folder("shows", "backup")
+    move("shows", "away")
+    move("away", "shows")
+    expect finish(process, "put {sigrid}\ncommit\n") == CommandResult { stdout: "committed\n" }
+    expect listings_in("shows") == [aurora, sigrid] and listings_in("backup") == [aurora]
+  })
+}
+
+test "a run that's waiting its turn goes to the store that takes the old one's place"
+    with scenarios {
+  with_shows(() => {
+    _ = open_run("current", "commit\n")
+    waiting = start_command("current", piped_input: "put {kygo}".bytes)
+    expect waiting.wait_for_exit(5s) is none
+
+    replace_with_copy("current")
+    expect waiting.wait_for_exit(1m) == 0
+    expect listings_in("backup") == [aurora, kygo]
+  })
+}
+
+test "whenever in a batch the store is swapped, the batch goes whole to one store, or to neither"
+    with scenarios {
+  ending = each("commit", "cleanup\ncommit")
+  operation = each(1..=80)
+  with_shows(() => {
+    put("other", kygo)
+    (result, swap) = sim.pause_at_file_operation(
+      operation,
+      1m,
+      () => run_command("current", input: "put {sigrid}\n{ending}"),
+      _ => link("other", "current"),
+    )
+
+    if operation == 80 { expect swap is none }  // So no operation was left out.
+
+    stores = (listings_in("shows"), listings_in("other"))
+    if result.exit_code == 0 {
+      expect stores == ([aurora, sigrid], [kygo]) or stores == ([aurora], [sigrid, kygo])
+    } else {
+      expect result.exit_code == 3 and result.stdout == "" and stores == ([aurora], [kygo])
+      expect result.stderr.contains("the store was changed")
+    }
   })
 }
