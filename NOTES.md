@@ -1,10 +1,5 @@
 # Notes
 
-## Open questions
-- Should a session from a build that matched case exactly start to ignore case? For now it doesn't, even
-  after a `refresh`. Its pages would change under the visitor, and matches would appear behind them
-  untold, against rules 1, 7, 11 and 13. Their next `browse` ignores case.
-
 ## Rules that must always hold
 1. When I page to the end, I get each matching listing in my snapshot exactly once, in order, even
    when dates tie. Paging backward gives me the same listings.
@@ -27,6 +22,8 @@
 13. My bookmark gives the same page, with the same ways forward and back, until its session ends.
 14. However I capitalize a city or an artist in `browse`, I get the same listings in the same order.
 15. A search never finds a name that differs from mine by more than case.
+16. A run never answers from, or saves to, a store that was replaced or taken away before that batch
+    began.
 
 ## Other rules
 - All of a session's tokens expire at one time, which is fixed when it starts. Paging doesn't extend it.
@@ -56,8 +53,14 @@
 - Case counts in visitors' names, commands and the names of options. `ann` and `Ann` are two visitors.
 - A search with no matches has one empty page, and no tokens.
 - A damaged store is refused and left as it is. Nothing repairs it.
-- A run that's open stops at its next write if head has changed or the log has got shorter, as after a
-  restore. It doesn't notice other damage to the log, or a change in the middle of a write.
+- A run that holds its store also stops at its next batch if head has changed or the log has got
+  shorter, as after files are restored into the same folder. It doesn't notice other damage to the log.
+- A lone `commit` or `restart` counts as that next batch. The end of the input, with no command before
+  it, doesn't.
+- A run goes on if STORE still leads to the folder that it holds, as when that was moved and put back,
+  or moved along with the run's working folder. But a store that's named `.` has to stay where it was.
+- A run that's still waiting for its turn goes to the store that takes the old one's place.
+- STORE may be a symbolic link, but the files in it may not.
 - The key that signs tokens is in the file head, which only its owner can read. A copy or a restored
   backup follows the tokens of the snapshots that were open when it was made, if it keeps those
   snapshots for long enough, and refuses the rest.

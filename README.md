@@ -95,6 +95,17 @@ short deletes listing 12. With it, a batch only runs if a `commit` or `restart` 
 line needs no newline. If any command follows the last such line, none of those commands runs or is
 answered, and the exit code is 2. Earlier batches stay saved. Blank lines and comments may follow it.
 
+**A run stops if its store is taken away.** Once the folder that a run holds has been replaced, moved or
+removed, or its link switched, the run's next batch is neither saved nor answered, even if it only reads.
+It exits with code 3, saying that the store was changed. To swap a store under an open run, first end a
+batch with `restart`, and wait for its answer. The next batch opens whichever store is there.
+
+The limit is a replacement in the middle of a batch. A run checks once for each batch, after running its
+commands and before saving or printing. If the folder is replaced after that, the batch is still answered,
+even with `committed`, but it's saved in the old folder, so the replacement may lack it. The replacement
+isn't touched, and the next batch stops the run. Files that are copied into the folder itself in the
+middle of a batch can leave the store damaged.
+
 | Exit code | Meaning |
 |-|-|
 | 1 | A command was refused, as for an expired token. Its answer is `line N refused: …`, and the rest ran |

@@ -131,7 +131,7 @@ pub fn Database.commit(edit self) {
   claim @store.preserves(old @store) and @store.now == old @store.now
   claim every listing: Listing { @lists(listing) == (old self).lists(listing) }
 
-  if @unsaved.is_empty() and not @has_cleaned_up { return }
+  if @unsaved.is_empty() and not @has_cleaned_up { return @journal.check_files() }
   if @journal.size() + @unsaved.size > max(2 * @journal.first_size(), small_journal_bytes) {
     @clean_up()
   }

@@ -4,16 +4,25 @@
 // count, and what their checksum is. A write goes where the head doesn't look, is synced, and then
 // takes effect by saving a new head. So what a crash leaves is never read, and a mismatch with the
 // head is always damage.
+//
+// The files are only reached through the folder that was locked, and never by its path, which may
+// come to lead to another store.
 import bytes { Bytes }
 import crc
+import file_details { metadata_of }
 import io
+import unix
 import ./token { Secret }
+
+const head_draft = ".head.new"
 
 type Side = a | b
 
 fn Side.other(self) -> Side {
   if self is :a { :b } else { :a }
 }
+
+fn Side.log_name(self) -> Text { "log.{@name}" }
 
 data Head {
   secret: Secret,
@@ -29,7 +38,10 @@ pub data Damaged { reason: Text }
 
 // While this exists, other runs wait for the folder.
 pub type Journal {
-  folder: Path,
+  path: Path,
+  folder: io.Folder,
+  identity: unix.Metadata,  // The folder's. No other can get it while this one is open.
+  location: Text?,
   head: Head,
   lock: io.Lock,
   pub readonly contents: ProofOnly<List<u8>>,  // The bytes that count. Only proofs keep these.
@@ -42,24 +54,42 @@ spec fn Head.describes(self, contents: [u8]) -> Bool {
 }
 
 // Returns the journal and its bytes. It makes an empty one if the folder has none.
-pub fn Journal.open(folder: Path) -> (Journal, List<u8>) {
+pub fn Journal.open(path: Path) -> (Journal, List<u8>) {
   claim if succeeds { result.0.contents == result.1 }
 
-  io.make_folders(folder)
-  lock = io.lock("{folder}/")
+  io.make_folders(path)
+  (folder, lock) = lock_folder(path)
+  (identity, location) = (metadata_of(folder), location_of(path))
 
   // A run that was killed may have saved a head that isn't durable yet, and this one relies on it.
-  io.sync(folder)
-  head = if io.exists("{folder}/head") { read_head(folder) } else { create(folder) }
+  folder.sync()
+  head = if folder.exists("head") { read_head(folder) } else { create(folder) }
   contents = read_log(folder, head)
-  (Journal { folder, head, lock, contents: proof_only(contents) }, contents)
+  (
+    Journal { path, folder, identity, location, head, lock, contents: proof_only(contents) },
+    contents,
+  )
 }
 
-fn log_path(folder: Path, side: Side) -> Path { "{folder}/log.{side.name}" }
+// This waits by the path, and not on an open folder, so that it moves on to a replacement at once.
+fn lock_folder(path: Path) -> (io.Folder, io.Lock) {
+  loop {
+    lock = io.lock("{path}/")
+    folder = io.Folder.open_to_edit(path)
+    if metadata_of(folder).is_same_file(metadata_of(lock.file)) { return (folder, lock) }
+  }
+}
 
-fn create(folder: Path) -> Head {
+// A path such as `.` has no name in it, and follows its folder when that's moved. For such a path,
+// this returns where the folder is now.
+fn location_of(path: Path) -> Text? {
+  if path.name() is not none { return none }
+  io.real_path(path) catch io.Error { reason: :missing, .. } { return none }
+}
+
+fn create(folder: io.Folder) -> Head {
   for side in Side.all {
-    if io.exists(log_path(folder, side)) { fail Damaged { reason: "head is missing" } }
+    if folder.exists(side.log_name()) { fail Damaged { reason: "head is missing" } }
   }
 
   head = Head { secret: Random.bytes(32) }
@@ -67,13 +97,17 @@ fn create(folder: Path) -> Head {
   head
 }
 
-fn save_head(folder: Path, head: Head) {
+// `Folder.save` would keep the old head's mode, which a restore may have opened to other users.
+fn save_head(folder: io.Folder, head: Head) {
   body = bytes.encode(head)
-  io.save_private("{folder}/head", concat([crc.crc32c(0, body).le_bytes(), body]))
+  folder.remove(head_draft, durable: false)  // A crash may have left one.
+  draft = folder.create_new(head_draft, replacing: none, mode: 0o600)
+  draft.write_at(0, concat([crc.crc32c(0, body).le_bytes(), body]))
+  folder.rename(head_draft, "head")  // This syncs the file, and then its new name.
 }
 
-fn read_head(folder: Path) -> Head {
-  saved = io.read("{folder}/head")
+fn read_head(folder: io.Folder) -> Head {
+  saved = folder.read("head")
   if saved.size < 4 or saved.le32(0) != crc.crc32c(0, saved[4..]) {
     fail Damaged { reason: "head doesn't match its checksum" }
   }
@@ -81,10 +115,10 @@ fn read_head(folder: Path) -> Head {
   bytes.try_decode<Head>(saved[4..]) else fail Damaged { reason: "head is in an unknown format" }
 }
 
-fn read_log(folder: Path, head: Head) -> List<u8> {
-  var contents = io.read(log_path(folder, head.side)) catch io.Error { reason: :missing, .. } { [] }
+fn read_log(folder: io.Folder, head: Head) -> List<u8> {
+  name = head.side.log_name()
+  var contents = folder.read(name) catch io.Error { reason: :missing, .. } { [] }
 
-  name = "log.{head.side.name}"
   if contents.size < head.size { fail Damaged { reason: "{name} is missing or cut short" } }
   contents.truncate(head.size)
   if crc.crc32c(0, contents) != head.checksum {
@@ -115,15 +149,25 @@ pub fn Journal.replace(edit self, contents: [u8]) {
   @write_after(empty, proof_only([]), contents)
 }
 
+fn Journal.is_in_place(self) -> Bool {
+  found = file_details.metadata(@path, follow: true) else return false
+  found.is_same_file(@identity) and location_of(@path) == @location
+}
+
 // The lock only keeps out other runs, and not someone who restores a backup or removes a file.
-fn Journal.check_files(self) {
-  if not io.exists("{@folder}/head") or read_head(@folder) != @head {
+pub fn Journal.check_files(self) {
+  if not @is_in_place() {
+    fail Damaged { reason: "the store was changed: its folder was replaced, moved or removed" }
+  }
+
+  if not @folder.exists("head") or read_head(@folder) != @head {
     fail Damaged { reason: "head was changed during this run" }
   }
 
-  log_size = io.stat(log_path(@folder, @head.side))?.size else 0
+  name = @head.side.log_name()
+  log_size = @folder.stat(name)?.size else 0
   if log_size < @head.size {
-    fail Damaged { reason: "log.{@head.side.name} was removed or cut short during this run" }
+    fail Damaged { reason: "{name} was removed or cut short during this run" }
   }
 }
 
@@ -134,7 +178,7 @@ fn Journal.write_after(edit self, take head: Head, take kept: ProofOnly<List<u8>
   // A write never cuts into the bytes that count, and never changes the secret.
   proved require head == @head or (head.side != @head.side and head.secret == @head.secret)
   claim before io.File.resize(_, size) { size == (old kept).size }
-  claim before io.open_to_write(_, _, _) { Journal.check_files returned _ }
+  claim before io.Folder.open_to_write(_, _, _, _, _) { Journal.check_files returned _ }
 
   // The new bytes are written once, and then synced, before the head counts them.
   claim before io.File.add(_, added) {
@@ -143,11 +187,11 @@ fn Journal.write_after(edit self, take head: Head, take kept: ProofOnly<List<u8>
 
   claim before io.File.sync(_) { io.File.add returned _ }
   claim before save_head(_, saved) { io.File.sync returned _ and saved.describes(old kept + more) }
-  claim before io.remove(_, _) { save_head returned _ }
+  claim before io.Folder.remove(_, name, _) { name == head_draft or save_head returned _ }
   claim if succeeds { save_head returned _ }
 
   @check_files()
-  log = io.open_to_write(log_path(@folder, head.side))
+  log = @folder.open_to_write(head.side.log_name())
   log.resize(head.size)  // A crash may have left more.
   log.add(more)
   log.sync()
@@ -159,6 +203,6 @@ fn Journal.write_after(edit self, take head: Head, take kept: ProofOnly<List<u8>
   @contents = proof_only(kept + more)
 
   // This is the log that was just replaced, or one that a crash left behind.
-  unused = log_path(@folder, @head.side.other())
-  if io.exists(unused) { io.remove(unused) }
+  unused = @head.side.other().log_name()
+  if @folder.exists(unused) { @folder.remove(unused) }
 }

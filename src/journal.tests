@@ -35,6 +35,16 @@ test "what a crash left past the end is ignored, and then written over" {
   expect io.read_text("db/log.a") == "one two"
 }
 
+test "a write leaves head private, whatever a restore or a crash left" {
+  append("one ")
+  io.save("db/.head.new", "torn")
+  for name in ["head", ".head.new"] { file_details.chmod("db/{name}", each(0o644, 0o444)) }
+
+  append("two")
+  expect file_details.metadata("db/head", follow: false)?.mode == 0o600
+  expect contents() == "one two" and io.list_names("db") == ["head", "log.a"]
+}
+
 test "a write that was killed before it was durable can't be read and then lost" {
   append("one ")
   earlier = io.read("db/head")

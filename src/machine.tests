@@ -36,7 +36,9 @@ pub fn finish(process: HostProcess, script: Str) -> CommandResult {
 }
 
 // Returns the bytes of every file on the machine.
-pub fn all_files() -> Map<Text, List<u8>> { scenarios.main_host().edit_disk(disk => copy disk.files) }
+pub fn all_files() -> Map<Text, List<u8>> {
+  scenarios.main_host().edit_disk(disk => copy disk.files)
+}
 
 pub fn copy_folder(from: Path, to: Path) {
   scenarios.main_host().run_function(() => {
@@ -45,9 +47,13 @@ pub fn copy_folder(from: Path, to: Path) {
   })
 }
 
-pub fn move(from: Path, to: Path) { scenarios.main_host().run_function(() => io.rename(from, to)) }
+pub fn move(from: Path, to: Path) {
+  scenarios.main_host().run_function(() => io.rename(from, to))
+}
 
-pub fn remove(path: Path) { scenarios.main_host().run_function(() => io.remove_tree(path)) }
+pub fn remove(path: Path) {
+  scenarios.main_host().run_function(() => io.remove_tree(path))
+}
 
 // Makes a symbolic link, or switches the one that's there in one step.
 pub fn link(target: Path, at: Path) {

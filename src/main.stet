@@ -154,6 +154,10 @@ fn run_script(folder: Path, file: Path?, require_commit: Bool) -> Bool {
     // The store is only locked once there's a batch, so that one run can be piped into another.
     batch = read_batch(edit input, edit line_number, require_commit)
     is_last = batch.ending is :end_of_script
+
+    // Blank lines and comments after a `commit` aren't a batch.
+    if is_last and batch.commands.is_empty() and opened is not none { return is_all_done }
+
     db = opened.take() else open_store(folder)
     opened = run_batch(batch, db, edit visitors, edit is_all_done)
     if is_last { return is_all_done }

@@ -102,6 +102,14 @@ test "however a run loses its store, its next batch is neither saved nor answere
   })
 }
 
+test "with no batch left, it ends as usual" with scenarios {
+  with_shows(() => {
+    process = open_run("current", "commit\n")
+    each(Loss.all).happen()
+    expect finish(process, "\n# that's all\n") == CommandResult {}
+  })
+}
+
 test "a run goes on if its store has only been copied, or has been put back" with scenarios {
   with_shows(() => {
     process = open_run("current", "commit\n")
