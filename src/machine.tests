@@ -47,6 +47,15 @@ pub fn copy_folder(from: Path, to: Path) {
   })
 }
 
+// Does what `cp -al` does.
+pub fn copy_as_links(from: Path, to: Path) {
+  scenarios.main_host().run_function(() => {
+    io.make_folders(to)
+    for name in io.list_names(from) { file_details.make_hard_link("{from}/{name}", "{to}/{name}") }
+    io.sync(to)
+  })
+}
+
 pub fn move(from: Path, to: Path) {
   scenarios.main_host().run_function(() => io.rename(from, to))
 }
