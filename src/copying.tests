@@ -1,13 +1,25 @@
 // A copy of a store is a store of its own, even if it's made of hard links.
-import server/scenarios { CommandResult, run_command }
+import server/scenarios { CommandResult, check_all_or_nothing, check_concurrent, run_command }
 import ./machine { aurora, copy_as_links, kygo, listings_in, put, sigrid }
 import ./main
 import ./printed { token_in }
 
+// Runs a test on a machine with the store shows, and a copy of it that's made of hard links.
+fn with_copy(scene: fn()) {
+  scenarios.run(
+    main.main,
+    autostart: false,
+    files: [("state", "status\nget 1\nget 2\nget 3")],
+    () => {
+      put("shows", aurora)
+      copy_as_links("shows", "copy")
+      scene()
+    },
+  )
+}
+
 test "looking at a copy made of hard links leaves the original as it was" with scenarios {
-  scenarios.run(main.main, autostart: false, () => {
-    put("shows", aurora)
-    copy_as_links("shows", "copy")
+  with_copy(() => {
     put("shows", sigrid)
     expect run_command("copy", input: "browse ann").exit_code == 0
     expect run_command("shows", input: "get 2") == CommandResult { stdout: "{sigrid}\n" }
@@ -32,5 +44,30 @@ test "each takes its own edits, and follows a token from before the copy" with s
           == "ann: snapshot 1, expires in 15m0s\n  {aurora}\n"
       }
     }
+  })
+}
+
+test "whatever fails in the first edit after a copy, both stores are whole" with scenarios {
+  set_time_limit(120s)
+  with_copy(() => {
+    check_all_or_nothing(
+      "shows",
+      input: "put {sigrid}",
+      reads: ["shows state", "copy state"],
+      ignored_files: ["shows/head", "shows/log.a", "shows/log.b"],
+    )
+  })
+}
+
+test "a store and its copy can be edited at the same time" with scenarios {
+  with_copy(() => {
+    check_concurrent(
+      "shows",
+      "copy",
+      reads: ["shows state", "copy state"],
+      first_input: "put {sigrid}",
+      second_input: "put {kygo}",
+    )
+    expect listings_in("shows") == [aurora, sigrid] and listings_in("copy") == [aurora, kygo]
   })
 }

@@ -111,3 +111,48 @@ test "a write is refused if the files have changed since they were opened, and l
   expect journal.write_either_way("three") fails Damaged { .. }
   expect Fs.files == changed
 }
+
+type Use = append | replace | copy_as_links | crash
+
+fn files_in(folder: Path) -> List<(Text, List<u8>)> {
+  io.list_names(folder).map(name => (name, io.read("{folder}/{name}")))
+}
+
+test "no use of a journal changes a byte of any copy, or of its original" (uses: List<(u8, Use)>) {
+  // Each journal stays open throughout. They're in the folders 0, 1 and so on.
+  var journals: List<Journal> = [Journal.open("0").0], expected: List<Text> = [""]
+  for turn, (choice, use) in uses {
+    at = Int(choice) % journals.size
+    before = List.filled_by(journals.size, index => files_in("./{index}"))
+    match use {
+      :append => {
+        journals[at].append("{turn} ")
+        expected[at].add("{turn} ")
+      }
+      :replace => {
+        journals[at].replace("{turn} ")
+        expected[at] = "{turn} "
+      }
+      :copy_as_links => if journals.size < 4 {
+        made: Path = "./{journals.size}"
+        io.make_folders(made)
+        for name in io.list_names("./{at}") {
+          file_details.make_hard_link("./{at}/{name}", "{made}/{name}")
+        }
+
+        journals.push(Journal.open(made).0)
+        expected.push(expected[at])
+      }
+      :crash => for name in [head_draft, journals[at].head.side.other().log_name()] {
+        io.save("./{at}/{name}", "left by a crash")
+      }
+    }
+
+    for index, files in before {
+      if index != at { expect files_in("./{index}") == files }
+    }
+  }
+
+  _ = take journals
+  for index, text in expected { expect Journal.open("./{index}").1.utf8_lossy() == text }
+}
