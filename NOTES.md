@@ -24,6 +24,7 @@
 15. A search never finds a name that differs from mine by more than case.
 16. A run never answers from, or saves to, a store that was replaced or taken away before that batch
     began.
+17. Using a store never changes or damages a copy of it, or its original.
 
 ## Other rules
 - All of a session's tokens expire at one time, which is fixed when it starts. Paging doesn't extend it.

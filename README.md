@@ -106,6 +106,9 @@ even with `committed`, but it's saved in the old folder, so the replacement may 
 isn't touched, and the next batch stops the run. Files that are copied into the folder itself in the
 middle of a batch can leave the store damaged.
 
+**A copy is a store of its own,** even one made of hard links, as by `cp -al`. Make it while no batch is
+being saved. The first write to a log that's shared copies it, which takes time and room on the disk once.
+
 | Exit code | Meaning |
 |-|-|
 | 1 | A command was refused, as for an expired token. Its answer is `line N refused: …`, and the rest ran |

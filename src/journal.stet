@@ -14,7 +14,8 @@ import io
 import unix
 import ./token { Secret }
 
-const head_draft = ".head.new"
+// A new file is written under this name, and then renamed into its place, which syncs it first.
+const draft_name = ".draft"
 
 type Side = a | b
 
@@ -97,13 +98,17 @@ fn create(folder: io.Folder) -> Head {
   head
 }
 
+// Returns an empty file that only its owner can read.
+fn new_draft(folder: io.Folder) -> io.File {
+  folder.remove(draft_name, durable: false)  // A crash may have left one.
+  folder.create_new(draft_name, replacing: none, mode: 0o600)
+}
+
 // `Folder.save` would keep the old head's mode, which a restore may have opened to other users.
 fn save_head(folder: io.Folder, head: Head) {
   body = bytes.encode(head)
-  folder.remove(head_draft, durable: false)  // A crash may have left one.
-  draft = folder.create_new(head_draft, replacing: none, mode: 0o600)
-  draft.write_at(0, concat([crc.crc32c(0, body).le_bytes(), body]))
-  folder.rename(head_draft, "head")  // This syncs the file, and then its new name.
+  new_draft(folder).write_at(0, concat([crc.crc32c(0, body).le_bytes(), body]))
+  folder.rename(draft_name, "head")
 }
 
 fn read_head(folder: io.Folder) -> Head {
@@ -126,6 +131,20 @@ fn read_log(folder: io.Folder, head: Head) -> List<u8> {
   }
 
   contents
+}
+
+// Opens the log that this head names, for writing in place. If a copy of the store has a hard link
+// to it, this first swaps it for a file of this store's own, with the same bytes that count.
+fn open_own_log(folder: io.Folder, head: Head) -> io.File {
+  name = head.side.log_name()
+  log = folder.open_to_write(name)
+  if metadata_of(log).links <= 1 { return log }
+
+  draft = new_draft(folder)
+  _ = file_details.copy_permissions(log, draft)  // Only the store's owner needs to read it.
+  log.read_with(max_bytes: head.size, chunk => draft.write_at(draft.size(), chunk))
+  folder.rename(draft_name, name)
+  draft
 }
 
 // The key that signs this store's tokens.
@@ -187,11 +206,11 @@ fn Journal.write_after(edit self, take head: Head, take kept: ProofOnly<List<u8>
 
   claim before io.File.sync(_) { io.File.add returned _ }
   claim before save_head(_, saved) { io.File.sync returned _ and saved.describes(old kept + more) }
-  claim before io.Folder.remove(_, name, _) { name == head_draft or save_head returned _ }
+  claim before io.Folder.remove(_, name, _) { name == draft_name or save_head returned _ }
   claim if succeeds { save_head returned _ }
 
   @check_files()
-  log = @folder.open_to_write(head.side.log_name())
+  log = open_own_log(@folder, head)
   log.resize(head.size)  // A crash may have left more.
   log.add(more)
   log.sync()

@@ -37,8 +37,8 @@ test "what a crash left past the end is ignored, and then written over" {
 
 test "a write leaves head private, whatever a restore or a crash left" {
   append("one ")
-  io.save("db/.head.new", "torn")
-  for name in ["head", ".head.new"] { file_details.chmod("db/{name}", each(0o644, 0o444)) }
+  io.save("db/.draft", "torn")
+  for name in ["head", ".draft"] { file_details.chmod("db/{name}", each(0o644, 0o444)) }
 
   append("two")
   expect file_details.metadata("db/head", follow: false)?.mode == 0o600
@@ -143,7 +143,7 @@ test "no use of a journal changes a byte of any copy, or of its original" (uses:
         journals.push(Journal.open(made).0)
         expected.push(expected[at])
       }
-      :crash => for name in [head_draft, journals[at].head.side.other().log_name()] {
+      :crash => for name in [draft_name, journals[at].head.side.other().log_name()] {
         io.save("./{at}/{name}", "left by a crash")
       }
     }

@@ -74,3 +74,17 @@ for store, replacement in [("shows", RESTORE), ("current", SWITCH)]:
     shell(replacement)
     assert finish(start(store), f"put {KYGO}\n") == (0, "", "")
     assert finish(first, "get 3\ncommit\n") == (0, f"{KYGO}\ncommitted\n", "")
+
+# A copy made of hard links is a store of its own, even if it's made between an open run's batches.
+new_shows()
+first = start("shows")
+assert ask(first, "wait 1s\ncommit\n") == "committed"
+shell("chmod 640 shows/log.a; cp -al shows copy")
+assert finish(start("copy"), "browse bo ttl=1h\n")[0] == 0
+shell("cp -al shows second")
+assert finish(first, f"put {SIGRID}\ncommit\n") == (0, "committed\n", "")
+assert finish(start("copy"), f"put {KYGO}\n") == (0, "", "")
+assert listings_in("shows") == [AURORA, SIGRID]
+assert listings_in("copy") == [AURORA, KYGO]
+assert listings_in("second") == [AURORA]
+assert os.stat("shows/log.a").st_mode & 0o777 == 0o640
