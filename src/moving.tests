@@ -2,8 +2,8 @@
 import sim
 import server/scenarios { CommandResult, run_command, start_command }
 import ./machine {
-  all_files, aurora, copy_folder, finish, kygo, link, listings_in, move, open_run, put, remove,
-  sigrid,
+  all_files, aurora, copy_folder, finish, has_folder, kygo, link, listings_in, move, open_run, put,
+  remove, sigrid,
 }
 import ./main
 
@@ -156,5 +156,20 @@ test "whenever in a batch the store is swapped, the batch goes whole to one stor
       expect result.exit_code == 3 and result.stdout == "" and stores == ([aurora], [kygo])
       expect result.stderr.contains("the store was changed")
     }
+  })
+}
+
+test "a store that was moved away during a restart isn't made anew" with scenarios {
+  with_shows(() => {
+    process = open_run("shows", "get 1\nrestart\n")
+    move("shows", "away")
+
+    result = finish(process, "browse ann\nput {sigrid}\ncommit\n")
+    expect result.exit_code == 3 and result.stdout == ""
+    expect result.stderr.contains("the store is missing")
+    expect not has_folder("shows") and listings_in("away") == [aurora]
+
+    put("shows", kygo)  // A new run still makes one.
+    expect listings_in("shows") == [kygo]
   })
 }
