@@ -147,6 +147,10 @@ fn run_script(folder: Path, file: Path?, require_commit: Bool) -> Bool {
     not require_commit or started.ending is :commit | :restart or started.commands.is_empty()
   }
 
+  // A run that has used its store never makes another.
+  claim before io.make_folders(_, _) { not run_batch called }
+  claim before journal.create(_) { not run_batch called }
+
   var input = io.reader_or_stdin(file) catch e { fail Failure.bad_script("{e}") }
   var line_number = 0, visitors = Visitors.new(), is_all_done = true
   var opened: Database? = none

@@ -1,4 +1,5 @@
 // What a run does when its store is replaced, moved or removed.
+import io
 import sim
 import server/scenarios { CommandResult, run_command, start_command }
 import ./machine {
@@ -171,5 +172,41 @@ test "a store that was moved away during a restart isn't made anew" with scenari
 
     put("shows", kygo)  // A new run still makes one.
     expect listings_in("shows") == [kygo]
+  })
+}
+
+// Whether there's still a store at the link afterward.
+fn Loss.leaves_a_store(self) -> Bool {
+  self is :replaced | :swapped_for_another | :overwritten | :link_switched
+}
+
+test "after a restart, a run opens whichever store is there, and never makes one" with scenarios {
+  (loss, batch) = (each(Loss.all), each(batches.filter(batch => batch != "restart\n")))
+  with_shows(() => {
+    process = open_run("current", "get 1\nrestart\n")
+    loss.happen()
+    (files, folders) = (all_files(), [has_folder("shows"), has_folder("current")])
+
+    result = finish(process, batch)
+    if loss.leaves_a_store() {
+      expect result.stderr == "" and result.stdout != ""
+    } else {
+      expect result == CommandResult { exit_code: 3, stderr: "listings: the store is missing\n" }
+      expect all_files() == files and [has_folder("shows"), has_folder("current")] == folders
+    }
+  })
+}
+
+test "an edit to a store that was moved in during a restart survives a power cut" with scenarios {
+  with_shows(() => {
+    process = open_run("shows", "get 1\nrestart\n")
+    put("other", kygo)
+    remove("shows")
+    scenarios.main_host().run_function(() => io.rename("other", "shows", durable: false))
+
+    expect finish(process, "put {sigrid}\ncommit\n") == CommandResult { stdout: "committed\n" }
+    seed = each(0..9)
+    scenarios.main_host().edit_disk(disk => disk.restart(seed))
+    expect listings_in("shows") == [sigrid, kygo]
   })
 }
