@@ -25,6 +25,7 @@
 16. A run never answers from, or saves to, a store that was replaced or taken away before that batch
     began.
 17. Using a store never changes or damages a copy of it, or its original.
+18. A run that has already used its store never makes another.
 
 ## Other rules
 - All of a session's tokens expire at one time, which is fixed when it starts. Paging doesn't extend it.
@@ -60,7 +61,9 @@
   it, doesn't.
 - A run goes on if STORE still leads to the folder that it holds, as when that was moved and put back,
   or moved along with the run's working folder. But a store that's named `.` has to stay where it was.
-- A run that's still waiting for its turn goes to the store that takes the old one's place.
+- A run that's still waiting for its turn goes to the store that takes the old one's place. If it
+  finds no folder there, it stops, saying that the store is missing.
+- A folder with no head and no log counts as empty. One with a log and no head is damaged.
 - STORE may be a symbolic link, but the files in it may not.
 - The key that signs tokens is in the file head, which only its owner can read. A copy or a restored
   backup follows the tokens of the snapshots that were open when it was made, if it keeps those

@@ -10,7 +10,7 @@ unexpired snapshot sees. A visitor can see what has changed, and catch up withou
     tmp/listings tmp/demo examples/demo.txt
 
 `listings [--require-commit] STORE [SCRIPT]` runs a script, or standard input, on the store in the
-folder STORE. It makes the store if it's missing. A token from one run works in the next:
+folder STORE. A new run makes the store if it's missing. A token from one run works in the next:
 
     tmp/listings tmp/shows > tmp/page <<END
     put 1 2027-03-01 Oslo Aurora
@@ -98,7 +98,9 @@ answered, and the exit code is 2. Earlier batches stay saved. Blank lines and co
 **A run stops if its store is taken away.** Once the folder that a run holds has been replaced, moved or
 removed, or its link switched, the run's next batch is neither saved nor answered, even if it only reads.
 It exits with code 3, saying that the store was changed. To swap a store under an open run, first end a
-batch with `restart`, and wait for its answer. The next batch opens whichever store is there.
+batch with `restart`, and wait for its answer. The next batch opens whichever store is there. But a run
+that has used its store never makes another. If the folder is missing or empty, that batch is neither
+saved nor answered, and the run exits with code 3, saying that the store is missing.
 
 The limit is a replacement in the middle of a batch. A run checks once for each batch, after running its
 commands and before saving or printing. If the folder is replaced after that, the batch is still answered,
@@ -113,7 +115,7 @@ being saved. The first write to a log that's shared copies it, which takes time 
 |-|-|
 | 1 | A command was refused, as for an expired token. Its answer is `line N refused: …`, and the rest ran |
 | 2 | The script has a mistake, can't be read, or lacks a required `commit`. Nothing in that batch ran |
-| 3 | The store is damaged or was changed under the run, or it or the output couldn't be written |
+| 3 | The store is damaged, is missing or was changed under the run, or it or the output couldn't be written |
 
 ## How it works
 The index (src/index.stet) is a sorted map from date, id and revision to a version of a listing. A

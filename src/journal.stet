@@ -36,6 +36,7 @@ data Head {
 Head is Bytes { is_saved = true }
 
 pub data Damaged { reason: Text }
+pub data Missing {}
 
 // While this exists, other runs wait for the folder.
 pub type Journal {
@@ -54,17 +55,33 @@ spec fn Head.describes(self, contents: [u8]) -> Bool {
   @size == contents.size and @checksum == crc.crc32c_of(0, contents)
 }
 
-// Returns the journal and its bytes. It makes an empty one if the folder has none.
-pub fn Journal.open(path: Path) -> (Journal, List<u8>) {
+// Returns the journal and its bytes. If there's none, it makes an empty one, or fails with Missing.
+pub fn Journal.open(path: Path, may_create: Bool = true) -> (Journal, List<u8>) {
   claim if succeeds { result.0.contents == result.1 }
 
-  io.make_folders(path)
-  (folder, lock) = lock_folder(path)
+  if may_create { io.make_folders(path) }
+  (folder, lock) = lock_folder(path) catch io.Error { reason: :missing | :not_folder, .. } {
+    fail Missing {}
+  }
+
   (identity, location) = (metadata_of(folder), location_of(path))
 
   // A run that was killed may have saved a head that isn't durable yet, and this one relies on it.
   folder.sync()
-  head = if folder.exists("head") { read_head(folder) } else { create(folder) }
+
+  // It relies on the folder's name too, if that wasn't synced by `make_folders`.
+  if not may_create { io.sync_parent(path) }
+
+  head = if folder.exists("head") {
+    read_head(folder)
+  } else if Side.all.any(side => folder.exists(side.log_name())) {
+    fail Damaged { reason: "head is missing" }
+  } else if may_create {
+    create(folder)
+  } else {
+    fail Missing {}
+  }
+
   contents = read_log(folder, head)
   (
     Journal { path, folder, identity, location, head, lock, contents: proof_only(contents) },
@@ -89,10 +106,6 @@ fn location_of(path: Path) -> Text? {
 }
 
 fn create(folder: io.Folder) -> Head {
-  for side in Side.all {
-    if folder.exists(side.log_name()) { fail Damaged { reason: "head is missing" } }
-  }
-
   head = Head { secret: Random.bytes(32) }
   save_head(folder, head)
   head

@@ -40,7 +40,9 @@ pub fn all_files() -> Map<Text, List<u8>> {
   scenarios.main_host().edit_disk(disk => copy disk.files)
 }
 
-pub fn has_folder(path: Str) -> Bool { scenarios.main_host().edit_disk(disk => disk.is_folder(path)) }
+pub fn has_folder(path: Str) -> Bool {
+  scenarios.main_host().edit_disk(disk => disk.is_folder(path))
+}
 
 pub fn copy_folder(from: Path, to: Path) {
   scenarios.main_host().run_function(() => {

@@ -6,7 +6,7 @@ import cli
 import io
 import system
 import ./database { Database }
-import ./journal { Damaged }
+import ./journal { Damaged, Missing }
 import ./runner { Visitors }
 import ./script { Command }
 
@@ -67,9 +67,10 @@ fn read_batch(edit input: io.Reader, edit line_number: Int, require_commit: Bool
   }
 }
 
-fn open_store(folder: Path) -> Database {
-  Database.open(folder) catch e {
+fn open_store(folder: Path, may_create: Bool) -> Database {
+  Database.open(folder, may_create) catch e {
     fail Failure.bad_store(match e {
+      Missing(_) => "the store is missing"
       Damaged(damage) => "the store is damaged: {damage.reason}"
       io.Error(cause) => "can't open the store: {cause}"
     })
@@ -153,8 +154,10 @@ fn run_script(folder: Path, file: Path?, require_commit: Bool) -> Bool {
 
   var input = io.reader_or_stdin(file) catch e { fail Failure.bad_script("{e}") }
   var line_number = 0, visitors = Visitors.new(), is_all_done = true
-  var opened: Database? = none
+  var opened: Database? = none, is_first = true
   loop {
+    invariant if is_first { not run_batch called }
+
     // The store is only locked once there's a batch, so that one run can be piped into another.
     batch = read_batch(edit input, edit line_number, require_commit)
     is_last = batch.ending is :end_of_script
@@ -162,9 +165,10 @@ fn run_script(folder: Path, file: Path?, require_commit: Bool) -> Bool {
     // Blank lines and comments after a `commit` aren't a batch.
     if is_last and batch.commands.is_empty() and opened is not none { return is_all_done }
 
-    db = opened.take() else open_store(folder)
+    db = opened.take() else open_store(folder, may_create: is_first)
     opened = run_batch(batch, db, edit visitors, edit is_all_done)
     if is_last { return is_all_done }
+    is_first = false
   }
 }
 
