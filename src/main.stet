@@ -152,6 +152,12 @@ fn run_script(folder: Path, file: Path?, require_commit: Bool) -> Bool {
   claim before io.make_folders(_, _) { not run_batch called }
   claim before journal.create(_) { not run_batch called }
 
+  // A run only waits for the store once it has read a command, or a `commit` to answer.
+  claim before io.lock(_, wait, _) {
+    wait == 0s
+      or (last read_batch returned asked and (asked.commands.size > 0 or asked.ending is :commit))
+  }
+
   var input = io.reader_or_stdin(file) catch e { fail Failure.bad_script("{e}") }
   var line_number = 0, visitors = Visitors.new(), is_all_done = true
   var opened: Database? = none, is_first = true
