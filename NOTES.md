@@ -26,6 +26,7 @@
     began.
 17. Using a store never changes or damages a copy of it, or its original.
 18. A run that has already used its store never makes another.
+19. A run with nothing left to do never waits for the store.
 
 ## Other rules
 - All of a session's tokens expire at one time, which is fixed when it starts. Paging doesn't extend it.
@@ -64,6 +65,9 @@
 - A run that's still waiting for its turn goes to the store that takes the old one's place. If it
   finds no folder there, it stops, saying that the store is missing.
 - A folder with no head and no log counts as empty. One with a log and no head is damaged.
+- A lone `commit` waits for the store, and keeps it. A lone `restart` after a `restart` doesn't look at it.
+- An empty script, or a `restart` that begins one, reports a damaged store only if no other run has it.
+  Either way, the run has then used its store.
 - STORE may be a symbolic link, but the files in it may not.
 - The key that signs tokens is in the file head, which only its owner can read. A copy or a restored
   backup follows the tokens of the snapshots that were open when it was made, if it keeps those

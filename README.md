@@ -89,6 +89,10 @@ all, and its answers are printed once it's saved. A program can keep one run ope
 each request with `commit`. Other runs on that store then wait until its next `restart` or its end,
 where it lets go of the store before it prints.
 
+**End a script with `restart` when its answers feed another run** on the same store. `commit` keeps the
+store, so the two runs could wait for each other for good. A run with only blank lines, comments and
+further `restart`s left never waits for anyone. Nor does an empty script, which still makes a missing store.
+
 **A program on a pipe should use `--require-commit`.** Without it, the end of the input ends a batch
 too. So if the program dies in the middle of a request, that half is saved, and `delete 123` that's cut
 short deletes listing 12. With it, a batch only runs if a `commit` or `restart` line ends it, and that

@@ -36,7 +36,7 @@ pub spec fn Database.lists(self, listing: Listing) -> Bool {
   @store.index.shows(@store.index.revision, listing)
 }
 
-pub fn Database.open(folder: Path, may_create: Bool = true) -> Database {
+pub fn Database.open(folder: Path, may_create: Bool = true, wait: Duration = forever) -> Database {
   // A restart gives the store that was last committed, or a new one if none has been.
   claim every earlier: Store {
     if succeeds and earlier.is_saved_as(result.saved()) {
@@ -44,7 +44,7 @@ pub fn Database.open(folder: Path, may_create: Bool = true) -> Database {
     }
   }
 
-  (opened, saved) = Journal.open(folder, may_create)
+  (opened, saved) = Journal.open(folder, may_create, wait)
   Database { store: replay(saved), journal: opened }
 }
 

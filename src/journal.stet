@@ -56,11 +56,16 @@ spec fn Head.describes(self, contents: [u8]) -> Bool {
 }
 
 // Returns the journal and its bytes. If there's none, it makes an empty one, or fails with Missing.
-pub fn Journal.open(path: Path, may_create: Bool = true) -> (Journal, List<u8>) {
+// It fails with :busy if another run has the folder for all of `wait`.
+pub fn Journal.open(
+  path: Path,
+  may_create: Bool = true,
+  wait: Duration = forever,
+) -> (Journal, List<u8>) {
   claim if succeeds { result.0.contents == result.1 }
 
   if may_create { io.make_folders(path) }
-  (folder, lock) = lock_folder(path) catch io.Error { reason: :missing | :not_folder, .. } {
+  (folder, lock) = lock_folder(path, wait) catch io.Error { reason: :missing | :not_folder, .. } {
     fail Missing {}
   }
 
@@ -90,9 +95,9 @@ pub fn Journal.open(path: Path, may_create: Bool = true) -> (Journal, List<u8>) 
 }
 
 // This waits by the path, and not on an open folder, so that it moves on to a replacement at once.
-fn lock_folder(path: Path) -> (io.Folder, io.Lock) {
+fn lock_folder(path: Path, wait: Duration) -> (io.Folder, io.Lock) {
   loop {
-    lock = io.lock("{path}/")
+    lock = io.lock("{path}/", wait)
     folder = io.Folder.open_to_edit(path)
     if metadata_of(folder).is_same_file(metadata_of(lock.file)) { return (folder, lock) }
   }

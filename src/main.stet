@@ -32,12 +32,15 @@ claim never uses Stdout except [run_batch, cli.read, cli.report]
 claim never uses files except [files.read, Database.open, Database.commit]
 
 // What ends a run early. Each holds the message for the user.
-type Failure = bad_script(Text) | bad_store(Text) | lost_output(Text)
+type Failure = bad_script(Text) | bad_store(Text) | busy_store(Text) | lost_output(Text)
 
 type Ending = commit | restart | end_of_script
 
 // Each command comes with its line's number.
 type Batch { commands: List<(Int, Command)>, ending: Ending }
+
+// Whether there's nothing to run, and nothing to answer.
+fn Batch.is_idle(self) -> Bool { @commands.is_empty() and @ending is not :commit }
 
 fn read_batch(edit input: io.Reader, edit line_number: Int, require_commit: Bool) -> Batch {
   var commands = List<(Int, Command)>()
@@ -67,13 +70,14 @@ fn read_batch(edit input: io.Reader, edit line_number: Int, require_commit: Bool
   }
 }
 
-fn open_store(folder: Path, may_create: Bool) -> Database {
-  Database.open(folder, may_create) catch e {
-    fail Failure.bad_store(match e {
-      Missing(_) => "the store is missing"
-      Damaged(damage) => "the store is damaged: {damage.reason}"
-      io.Error(cause) => "can't open the store: {cause}"
-    })
+fn open_store(folder: Path, may_create: Bool, wait: Duration) -> Database {
+  Database.open(folder, may_create, wait) catch e {
+    fail match e {
+      Missing(_) => Failure.bad_store("the store is missing")
+      Damaged(damage) => :bad_store("the store is damaged: {damage.reason}")
+      io.Error(cause) if cause.reason is :busy => :busy_store("can't open the store: {cause}")
+      io.Error(cause) => :bad_store("can't open the store: {cause}")
+    }
   }
 }
 
@@ -145,7 +149,7 @@ fn run_batch(
 fn run_script(folder: Path, file: Path?, require_commit: Bool) -> Bool {
   // If a commit is required, no command runs just because the input ended.
   claim before run_batch(started, _, _, _) {
-    not require_commit or started.ending is :commit | :restart or started.commands.is_empty()
+    not require_commit or started.ending is :commit | :restart
   }
 
   // A run that has used its store never makes another.
@@ -168,11 +172,15 @@ fn run_script(folder: Path, file: Path?, require_commit: Bool) -> Bool {
     batch = read_batch(edit input, edit line_number, require_commit)
     is_last = batch.ending is :end_of_script
 
-    // Blank lines and comments after a `commit` aren't a batch.
-    if is_last and batch.commands.is_empty() and opened is not none { return is_all_done }
+    // An idle batch only needs the store if it's a `restart` that has to let go of it.
+    if not batch.is_idle() or (batch.ending is :restart and opened is not none) {
+      db = opened.take() else open_store(folder, may_create: is_first, wait: forever)
+      opened = run_batch(batch, db, edit visitors, edit is_all_done)
+    } else if is_first {
+      // Even an empty script makes a missing store, unless another run is seeing to it.
+      open_store(folder, may_create: true, wait: 0s).close() catch :busy_store(_) {}
+    }
 
-    db = opened.take() else open_store(folder, may_create: is_first)
-    opened = run_batch(batch, db, edit visitors, edit is_all_done)
     if is_last { return is_all_done }
     is_first = false
   }
@@ -187,7 +195,7 @@ fn main() -> u8 {
   ) catch failure {
     (exit_code, message) = match failure {
       :bad_script(message) => (u8(2), message)
-      :bad_store(message) | :lost_output(message) => (u8(3), message)
+      :bad_store(message) | :busy_store(message) | :lost_output(message) => (u8(3), message)
     }
 
     return io.report(exit_code, "listings: {system.unquoted_line(message)}")
