@@ -423,3 +423,19 @@ test "a token that's been printed survives a power cut in the middle of the run"
       """
   })
 }
+
+test "a STORE that ends in /. means the same as one without it, even for a new store"
+    with scenarios {
+  ending = each("/.", "/./.", "//.", "/./", "/")
+  store = each("db", "./db", "new", "deep/new")
+  with_store(() => {
+    spelled = "--require-commit {store}{ending}"
+    expect run_command(spelled, input: "put 4 2027-03-04 Oslo Kygo\nrestart\nrestart\ncommit")
+      == CommandResult { stdout: "committed\n" }
+
+    look = "get 1\nget 4\nrestart\nstatus\nrestart\n\n# nothing more\n"
+    seen = run_command(store, input: look)
+    expect seen.stdout.contains("4 2027-03-04 Oslo Kygo")
+    expect run_command(spelled, input: look) == seen
+  })
+}
