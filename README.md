@@ -10,7 +10,8 @@ unexpired snapshot sees. A visitor can see what has changed, and catch up withou
     tmp/listings tmp/demo examples/demo.txt
 
 `listings [--require-commit] STORE [SCRIPT]` runs a script, or standard input, on the store in the
-folder STORE. A new run makes the store if it's missing. A token from one run works in the next:
+folder STORE, which may end in `/` or `/.`. A new run makes the store if it's missing. A token from one
+run works in the next:
 
     tmp/listings tmp/shows > tmp/page <<END
     put 1 2027-03-01 Oslo Aurora

@@ -186,10 +186,17 @@ fn run_script(folder: Path, file: Path?, require_commit: Bool) -> Bool {
   }
 }
 
+// Nothing can be added to a Path that ends in `/.`, but a Setting's `/./` becomes a plain slash.
+fn folder_path(store: cli.File) -> Path {
+  if not store.text().ends_with("/.") { return store.path() }
+  with_slash: system.Setting = "{store.setting()}/"
+  "{with_slash}"
+}
+
 fn main() -> u8 {
   options = cli.read<Options>("listings") catch e { return cli.report(e) }
   is_all_done = run_script(
-    options.store.path(),
+    folder_path(options.store),
     options.script?.path(),
     options.require_commit,
   ) catch failure {

@@ -439,3 +439,35 @@ test "a STORE that ends in /. means the same as one without it, even for a new s
     expect run_command(spelled, input: look) == seen
   })
 }
+
+test "other spellings of STORE, and restarts with nothing after them, change no answer"
+    with scenarios {
+  scenarios.run(main, autostart: false, () => {
+    expect run_command("shows", input: "put 1 2027-03-01 Oslo Aurora\nbrowse ann\n").stdout
+      == "ann: snapshot 1, expires in 15m0s\n  1 2027-03-01 Oslo Aurora\n"
+    expect run_command("shows/.", input: "get 1\nput 2 2027-03-02 Oslo Sigrid\nrestart\nstatus\n")
+      == CommandResult {
+        stdout: """
+          1 2027-03-01 Oslo Aurora
+          2 listings in 2 versions at 1970-01-01T00:00:00.000Z
+            snapshot 1, expires in 15m0s
+
+          """,
+      }
+
+    script = "delete 1\ncleanup\nget 2\nrestart\n\n# nothing more\n"
+    expect run_command("--require-commit ./shows/./.", input: script)
+      == CommandResult { stdout: "removed 0 versions and 0 snapshots\n2 2027-03-02 Oslo Sigrid\n" }
+    expect run_command("shows", input: "get 1\nget 2\nrestart\n") == CommandResult {
+      exit_code: 1,
+      stdout: "line 1 refused: there's no listing 1\n2 2027-03-02 Oslo Sigrid\n",
+    }
+
+    expect run_command("--require-commit shows", input: "get 2\nrestart\n# one more\ndelete 2\n")
+      == CommandResult {
+        exit_code: 2,
+        stdout: "2 2027-03-02 Oslo Sigrid\n",
+        stderr: "listings: the last batch had no `commit`, so none of it ran\n",
+      }
+  })
+}

@@ -50,8 +50,9 @@ def new_shows():
 for store, cwd, replacement, new_store in [
     ("shows", None, RESTORE, "shows"),
     ("current", None, SWITCH, "current"),
+    ("current/.", None, SWITCH, "current/."),
     (".", "shows", RESTORE, "shows"),
-    (".", "shows", "cp -a shows backup; mv shows away; mv backup shows", "shows"),
+    ("./.", "shows", "cp -a shows backup; mv shows away; mv backup shows", "shows"),
 ]:
     for batch in ["get 1\ncommit\n", f"put {SIGRID}\ncommit\n"]:
         new_shows()
@@ -74,6 +75,22 @@ for store, replacement in [("shows", RESTORE), ("current", SWITCH)]:
     shell(replacement)
     assert finish(start(store), f"put {KYGO}\n") == (0, "", "")
     assert finish(first, "get 3\ncommit\n") == (0, f"{KYGO}\ncommitted\n", "")
+
+# If there's none, it doesn't make one.
+for store, cwd, removal in [
+    ("shows", None, "mv shows away"),
+    ("shows/.", None, "mv shows away; mkdir shows"),
+    ("current", None, "mv shows away"),
+    (".", "shows", "cp -a shows away; rm -r shows"),
+]:
+    new_shows()
+    first = start(store, cwd)
+    assert ask(first, "get 1\nrestart\n") == AURORA
+    shell(removal)
+    ending = finish(first, f"browse ann\nput {SIGRID}\ncommit\n")
+    assert ending == (3, "", "listings: the store is missing\n"), (store, ending)
+    assert os.listdir("shows") == [] if "mkdir" in removal else not os.path.exists("shows")
+    assert listings_in("away") == [AURORA]
 
 # A copy made of hard links is a store of its own, even if it's made between an open run's batches.
 new_shows()
