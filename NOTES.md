@@ -61,7 +61,7 @@
 - A lone `commit` or `restart` counts as that next batch. The end of the input, with no command before
   it, doesn't.
 - A run goes on if STORE still leads to the folder that it holds, as when that was moved and put back,
-  or moved along with the run's working folder. But a store that's named `.` has to stay where it was.
+  or moved along with the run's working folder. But if STORE is `.`, a move stops the run that holds it.
 - A run that's still waiting for its turn goes to the store that takes the old one's place. If it
   finds no folder there, it stops, saying that the store is missing.
 - A folder with no head and no log counts as empty. One with a log and no head is damaged.

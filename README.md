@@ -110,8 +110,8 @@ saved nor answered, and the run exits with code 3, saying that the store is miss
 The limit is a replacement in the middle of a batch. A run checks once for each batch, after running its
 commands and before saving or printing. If the folder is replaced after that, the batch is still answered,
 even with `committed`, but it's saved in the old folder, so the replacement may lack it. The replacement
-isn't touched, and the next batch stops the run. Files that are copied into the folder itself in the
-middle of a batch can leave the store damaged.
+isn't touched, and the next batch stops the run. Copying files into the folder itself in the middle of a
+batch can leave the store damaged, and `rm -r` can fail halfway, so move a busy folder aside with `mv`.
 
 **A copy is a store of its own,** even one made of hard links, as by `cp -al`. Make it while no batch is
 being saved. The first write to a log that's shared copies it, which takes time and room on the disk once.
@@ -135,7 +135,8 @@ search, and a step for each version that it passes over, so a rare city or artis
 `changes` walks the versions between the search's dates once (src/differences.stet), and `refresh` at
 most twice. Among a million listings, a rare artist takes 17 to 34 ms, or up to 85 ms if all the names share
 its first dozen letters and its last. `changes` takes 18 ms and `refresh` 18 to 25 ms. If all million
-have changed, a report takes under 2 s, and the run peaks near 1 GB.
+have changed, a report takes under 2 s, and the run peaks near 1 GB. Checking that the store is still
+there adds about 7 µs to a batch that only reads, and copying a shared log of a million listings 30 ms.
 
 ## What's proved
 The proofs cover the engine. Reading a command and its options, and printing its answer, are only
@@ -208,6 +209,10 @@ The counts that a reset prints, and that it takes the old versions out of the fi
   a log means).
 - A batch is run and saved before any answer is printed. Unless it ends with `commit`, the store is
   closed before printing too. That its commands run once each, in order, is only tested.
+- No batch is answered unless the check of the store's files has passed, even if it only reads, and no
+  log is opened for writing before that check. What the check notices is only tested.
+- Once a run has run a batch, it makes no folder and no new store.
+- A run only waits for the store's lock once it has read a batch with a command or a `commit`.
 - Files are only written when a store is opened or a batch is saved.
 - With `--require-commit`, a batch's commands only run if it was read as ending with `commit` or
   `restart`. Finding where a batch ends is only tested, on scripts cut off at any byte.
@@ -220,6 +225,10 @@ written by this build's rules.
 - That the files hold what was committed: a batch survives whole or not at all through kills, power
   cuts and disk failures, also in a refresh, a reset or a cleanup that runs unasked, and runs take turns.
   These are simulated.
+- That a run stops once its store is replaced, moved or removed, and that a swap in the middle of a batch
+  harms neither store (src/moving.tests, test/copies.py).
+- That a copy made of hard links and its original never change each other, whatever fails.
+- That pipelines end (test/pipelines.sh), and that an empty script makes a missing store.
 - That an earlier build's files and tokens still work, and that its sessions still match case exactly
   (src/earlier_build.tests).
 - That `fresh` also holds for the edits from an earlier run, or from before a `restart`.
@@ -232,4 +241,5 @@ written by this build's rules.
 
 ## What's checked at run time
 Each token's signature, the files' checksums, and that each change in a log is one that the store allows.
-Before each write, that head is the one that this run last saw, and that the log is no shorter.
+For each batch, that STORE still leads to the folder that the run holds, that head is the one that it
+last saw, and that the log is no shorter. Before each write, whether a copy shares the log.

@@ -43,7 +43,7 @@ pub type Journal {
   path: Path,
   folder: io.Folder,
   identity: unix.Metadata,  // The folder's. No other can get it while this one is open.
-  location: Text?,
+  location: Text?,          // Where the folder was when it was opened, if `path` doesn't say.
   head: Head,
   lock: io.Lock,
   pub readonly contents: ProofOnly<List<u8>>,  // The bytes that count. Only proofs keep these.
@@ -55,8 +55,9 @@ spec fn Head.describes(self, contents: [u8]) -> Bool {
   @size == contents.size and @checksum == crc.crc32c_of(0, contents)
 }
 
-// Returns the journal and its bytes. If there's none, it makes an empty one, or fails with Missing.
-// It fails with :busy if another run has the folder for all of `wait`.
+// Returns the journal and its bytes. If there's none, it makes an empty one if it may, and
+// otherwise fails with Missing. It fails with :busy if another run has the folder for all of
+// `wait`.
 pub fn Journal.open(
   path: Path,
   may_create: Bool = true,
