@@ -108,7 +108,7 @@ that has used its store never makes another. If the folder is missing or empty, 
 saved nor answered, and the run exits with code 3, saying that the store is missing.
 
 The limit is a replacement in the middle of a batch. A run checks once for each batch, after running its
-commands and before saving or printing. If the folder is replaced after that, the batch is still answered,
+commands and before saving or printing. If the folder is replaced after that, the batch may be answered,
 even with `committed`, but it's saved in the old folder, so the replacement may lack it. The replacement
 isn't touched, and the next batch stops the run. Copying files into the folder itself in the middle of a
 batch can leave the store damaged, and `rm -r` can fail halfway, so move a busy folder aside with `mv`.
