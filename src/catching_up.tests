@@ -1,20 +1,13 @@
 // Runs the commands that act on a visitor's latest page in the real main, on a simulated machine.
 import server/scenarios { CommandResult, becomes_true, run_command, start_command }
 import ./backup { Backup }
-import ./main
+import ./machine { files_of, run, with_no_store, with_store }
 import ./printed { token_in, without_tokens }
-
-fn run(script: Str) -> CommandResult { run_command("db", input: script) }
-
-fn with_no_store(scene: fn()) { scenarios.run(main.main, autostart: false, scene) }
 
 // Runs a test on a store that has listings 1 to 6, on the first six days of March.
 fn with_six(scene: fn()) {
-  with_no_store(() => {
-    puts = List.filled_by(6, at => "put {at + 1} 2027-03-0{at + 1} Oslo A")
-    expect run(puts.join("\n")) == CommandResult {}
-    scene()
-  })
+  puts = List.filled_by(6, at => "put {at + 1} 2027-03-0{at + 1} Oslo A")
+  with_store(puts.join("\n"), scene)
 }
 
 const verbs = ["bookmark", "changes", "refresh"]
@@ -389,7 +382,7 @@ test "whatever fails, a refresh is saved whole or not at all" with scenarios {
       "db",
       input: "{resume}\nrefresh ann",
       reads: [state],
-      ignored_files: ["db/head", "db/log.a", "db/log.b"],
+      ignored_files: files_of("db"),
     )
   })
 }

@@ -1,21 +1,16 @@
 // A copy of a store is a store of its own, even if it's made of hard links.
 import server/scenarios { CommandResult, check_all_or_nothing, check_concurrent, run_command }
-import ./machine { aurora, copy_as_links, kygo, listings_in, put, sigrid }
-import ./main
+import ./machine { aurora, copy_as_links, files_of, kygo, listings_in, put, sigrid, with_no_store }
 import ./printed { token_in }
 
 // Runs a test on a machine with the store shows, and a copy of it that's made of hard links.
 fn with_copy(scene: fn()) {
-  scenarios.run(
-    main.main,
-    autostart: false,
-    files: [("state", "status\nget 1\nget 2\nget 3")],
-    () => {
-      put("shows", aurora)
-      copy_as_links("shows", "copy")
-      scene()
-    },
-  )
+  with_no_store(() => {
+    scenarios.write_file("state", "status\nget 1\nget 2\nget 3")
+    put("shows", aurora)
+    copy_as_links("shows", "copy")
+    scene()
+  })
 }
 
 test "looking at a copy made of hard links leaves the original as it was" with scenarios {
@@ -29,7 +24,7 @@ test "looking at a copy made of hard links leaves the original as it was" with s
 test "each takes its own edits, and follows a token from before the copy" with scenarios {
   edits = [("shows", sigrid), ("copy", kygo)]
   first = each(0..2)
-  scenarios.run(main.main, autostart: false, () => {
+  with_no_store(() => {
     put("shows", aurora)
     printed = run_command("shows", input: "browse ann\nbookmark ann").stdout
     resume = "resume ann {token_in(printed, "bookmark")}"
@@ -54,7 +49,7 @@ test "whatever fails in the first edit after a copy, both stores are whole" with
       "shows",
       input: "put {sigrid}",
       reads: ["shows state", "copy state"],
-      ignored_files: ["shows/head", "shows/log.a", "shows/log.b"],
+      ignored_files: files_of("shows"),
     )
   })
 }

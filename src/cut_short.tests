@@ -1,7 +1,7 @@
 // Cuts a script off at any byte, and compares a run under --require-commit with a plain run, on
 // another store, of just the batches that were finished.
 import server/scenarios { run_command }
-import ./main
+import ./machine { with_no_store }
 import ./printed { without_tokens }
 
 // Most of these are another command, or a mistake, if they're cut short.
@@ -42,7 +42,7 @@ fn contents_of(store: Str) -> Text {
 }
 
 fn check_cut(input: [u8]) {
-  scenarios.run(main.main, autostart: false, () => {
+  with_no_store(() => {
     (finished, is_cut_short) = finished_part(input)
     result = run_command("--require-commit db", input: input)
     expected = run_command("other", input: finished)

@@ -1,8 +1,8 @@
 // Opens files and follows tokens that an earlier build wrote. The scripts beside them say how they
 // were made. Never make them again to pass a test: users have files and tokens just like them. If
 // the format changes, keep reading these, and add a store in the new format.
-import server/scenarios { CommandResult, run_command }
-import ./main
+import server/scenarios
+import ./machine { run, with_no_store }
 import ./printed { token_in, without_tokens }
 
 const first = embed "earlier_build/first/"      // This log has only been added to.
@@ -29,7 +29,7 @@ const exact_bookmark =
   "IN8bhuD5kdJe13PThsYNLqGWrznRDfn8-h_wQjCxSfYvNQGEYQq4Ffpuhozg4ERLaXRlRE9zbG_A9GEbAOmkNQE"
 
 fn with_earlier_store(is_rewritten: Bool, scene: fn()) {
-  scenarios.run(main.main, autostart: false, () => {
+  with_no_store(() => {
     if is_rewritten {
       for (name, contents) in second { scenarios.write_file("db/{name}", contents) }
     } else {
@@ -40,14 +40,11 @@ fn with_earlier_store(is_rewritten: Bool, scene: fn()) {
   })
 }
 
-fn run(script: Str) -> CommandResult {
-  result = run_command("db", input: script)
-  CommandResult { ..result, stdout: without_tokens(result.stdout) }
-}
+fn answers_without_tokens(script: Str) -> Text { without_tokens(run(script).stdout) }
 
 test "an earlier build's log has its listings, snapshots and clock" with scenarios {
   with_earlier_store(false, () => {
-    expect run("status\nbrowse cy fresh=0s").stdout == """
+    expect answers_without_tokens("status\nbrowse cy fresh=0s") == """
       6 listings in 9 versions at 2027-01-07T12:01:00.000001Z
         snapshot 1, expires in 59m0s
         snapshot 2, expired
@@ -65,19 +62,20 @@ test "an earlier build's log has its listings, snapshots and clock" with scenari
 
 test "so has one that its cleanup rewrote" with scenarios {
   with_earlier_store(true, () => {
-    expect run("status\nget 7\nbrowse cy fresh=61s size=1\nbrowse di fresh=60s size=1").stdout
-      == """
-        7 listings in 9 versions at 2027-01-07T12:01:00.000001Z
-          snapshot 1, expires in 59m0s
+    expect answers_without_tokens(
+      "status\nget 7\nbrowse cy fresh=61s size=1\nbrowse di fresh=60s size=1"
+    ) == """
+      7 listings in 9 versions at 2027-01-07T12:01:00.000001Z
+        snapshot 1, expires in 59m0s
+      7 2027-02-01 Bergen Sigrid
+      cy: snapshot 1, expires in 15m0s
+        1 2027-03-01 'Tromsø' 'The Owls'
+        next
+      di: snapshot 3, expires in 15m0s
         7 2027-02-01 Bergen Sigrid
-        cy: snapshot 1, expires in 15m0s
-          1 2027-03-01 'Tromsø' 'The Owls'
-          next
-        di: snapshot 3, expires in 15m0s
-          7 2027-02-01 Bergen Sigrid
-          next
+        next
 
-        """
+      """
   })
 }
 
@@ -85,7 +83,7 @@ test "an earlier build's tokens work until they expire, whatever this one writes
   (is_rewritten, change) = (each(false, true), each("", "delete 3", "delete 3\ncleanup"))
   with_earlier_store(is_rewritten, () => {
     expect run(change).exit_code == 0
-    expect run("resume ann {ann_next}\nresume ann {ann_previous}").stdout == """
+    expect answers_without_tokens("resume ann {ann_next}\nresume ann {ann_previous}") == """
       ann: snapshot 1, expires in 59m0s
         9223372036854775807 2027-03-06 'Tromsø' 'The Owls'
         prev
@@ -95,26 +93,26 @@ test "an earlier build's tokens work until they expire, whatever this one writes
         next
 
       """
-    expect run("resume bo {bo_next}\nwait 59m\nresume ann {ann_next}").stdout
+    expect answers_without_tokens("resume bo {bo_next}\nwait 59m\nresume ann {ann_next}")
       == "line 1 refused: the token has expired\nline 3 refused: the token has expired\n"
   })
 }
 
 test "so does a token with a stamp" with scenarios {
   (change, token) = (each("", "delete 2\ncleanup"), each(stamped_next, refreshed_bookmark))
-  scenarios.run(main.main, autostart: false, () => {
+  with_no_store(() => {
     for (name, contents) in stamped { scenarios.write_file("db/{name}", contents) }
     expect run(change).exit_code == 0
-    expect run("resume ann {token}").stdout
+    expect answers_without_tokens("resume ann {token}")
       == "ann: snapshot 1, expires in 1h0m0s\n  2 2027-03-05 Oslo Sigrid\n  prev\n"
   })
 }
 
 test "a visitor can catch up from an earlier build's token" with scenarios {
   with_earlier_store(each(false, true), () => {
-    printed = run_command("db", input: "resume ann {ann_next}\nbookmark ann").stdout
+    printed = run("resume ann {ann_next}\nbookmark ann").stdout
     token = each(ann_next, token_in(printed, "bookmark"))
-    expect run("resume ann {token}\nchanges ann\nrefresh ann").stdout == """
+    expect answers_without_tokens("resume ann {token}\nchanges ann\nrefresh ann") == """
       ann: snapshot 1, expires in 59m0s
         9223372036854775807 2027-03-06 'Tromsø' 'The Owls'
         prev
@@ -133,11 +131,11 @@ test "a visitor can catch up from an earlier build's token" with scenarios {
 
 test "a reset ends an earlier build's tokens, and keeps its listings" with scenarios {
   with_earlier_store(each(false, true), () => {
-    listings = run("browse cy fresh=0s").stdout.cut('\n').1
+    listings = answers_without_tokens("browse cy fresh=0s").cut('\n').1
     expect run("clock reset 2027-01-07T12:00:00Z").exit_code == 0
-    expect run("browse cy ttl=1y").stdout.cut('\n')
+    expect answers_without_tokens("browse cy ttl=1y").cut('\n')
       == ("cy: snapshot 4, expires in 8760h0m0s", listings)
-    expect run("resume ann {ann_next}\nresume bo {bo_next}").stdout == """
+    expect answers_without_tokens("resume ann {ann_next}\nresume bo {bo_next}") == """
       line 1 refused: the token isn't one that this store gave out
       line 2 refused: the token isn't one that this store gave out
 
@@ -149,23 +147,24 @@ test "a session that matched case exactly still does, until its visitor browses"
   heading = "ann: snapshot 1, expires in 15m0s\n"
   first_page = "{heading}  2 2027-03-02 Oslo Kite\n  next\n"
   last_page = "{heading}  4 2027-03-04 Oslo Kite\n  prev\n"
-  scenarios.run(main.main, autostart: false, () => {
+  with_no_store(() => {
     for (name, contents) in exact { scenarios.write_file("db/{name}", contents) }
-    expect run("resume ann {exact_bookmark}\nnext ann").stdout == first_page + last_page
-    expect run("resume ann {exact_next}\nprev ann").stdout == last_page + first_page
+    expect answers_without_tokens("resume ann {exact_bookmark}\nnext ann") == first_page + last_page
+    expect answers_without_tokens("resume ann {exact_next}\nprev ann") == last_page + first_page
 
     expect run("put 1 2027-03-01 Oslo Kite").exit_code == 0
-    expect run("resume ann {exact_next}\nchanges ann\nrefresh ann").stdout == last_page + """
-      ann: 1 change since snapshot 1
-        added 1 2027-03-01 Oslo Kite
-      ann: 1 earlier change since snapshot 1
-        added 1 2027-03-01 Oslo Kite
-      ann: snapshot 2, expires in 15m0s
-        4 2027-03-04 Oslo Kite
-        prev
+    expect answers_without_tokens("resume ann {exact_next}\nchanges ann\nrefresh ann")
+      == last_page + """
+        ann: 1 change since snapshot 1
+          added 1 2027-03-01 Oslo Kite
+        ann: 1 earlier change since snapshot 1
+          added 1 2027-03-01 Oslo Kite
+        ann: snapshot 2, expires in 15m0s
+          4 2027-03-04 Oslo Kite
+          prev
 
-      """
-    expect run("resume ann {exact_next}\nbrowse ann city=Oslo from=2027-03-05").stdout
+        """
+    expect answers_without_tokens("resume ann {exact_next}\nbrowse ann city=Oslo from=2027-03-05")
       == "{last_page}ann: snapshot 2, expires in 15m0s\n  5 2027-03-05 oslo Kite\n"
   })
 }

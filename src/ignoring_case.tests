@@ -1,12 +1,10 @@
 // Searches for names in another case, in the real main, on a simulated machine.
-import server/scenarios { run_command }
-import ./main
+import server/scenarios
+import ./machine { run, with_no_store }
 import ./printed { token_in, without_tokens }
 
-fn with_no_store(scene: fn()) { scenarios.run(main.main, autostart: false, scene) }
-
 fn output_of(script: Str, exit_code: u8 = 0) -> Text {
-  result = run_command("db", input: script)
+  result = run(script)
   expect result.exit_code == exit_code
   result.stdout
 }

@@ -1,11 +1,31 @@
-// Helpers for tests that do to the simulated machine what an operator does from a shell.
+// Helpers for tests of the whole program. They run the real main on a simulated machine, and do to
+// that machine what an operator does from a shell.
 import file_details
 import io
 import server/scenarios { CommandResult, HostProcess, becomes_true, run_command, start_command }
+import ./main
 
 pub const aurora = "1 2027-03-01 Oslo Aurora"
 pub const sigrid = "2 2027-03-02 Oslo Sigrid"
 pub const kygo = "3 2027-03-03 Bergen Kygo"
+
+pub fn with_no_store(scene: fn()) { scenarios.run(main.main, autostart: false, scene) }
+
+// Runs a test on a machine whose store, db, was made by this script.
+pub fn with_store(script: Str, scene: fn()) {
+  with_no_store(() => {
+    expect run(script) == CommandResult {}
+    scene()
+  })
+}
+
+// Runs a script on the store db.
+pub fn run(script: Str) -> CommandResult { run_command("db", input: script) }
+
+// A crash can leave other bytes in these for the same state, so tests compare answers instead.
+pub fn files_of(store: Str) -> List<Text> {
+  ["head", "log.a", "log.b"].map(name => "{store}/{name}")
+}
 
 pub fn put(store: Str, listing: Str) {
   expect run_command(store, input: "put {listing}") == CommandResult {}

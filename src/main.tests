@@ -4,6 +4,7 @@ import server/scenarios {
   CommandResult, becomes_true, check_all_or_nothing, check_concurrent, run_command, start_command,
 }
 import ./backup { Backup }
+import ./machine { files_of, run, with_no_store, with_store }
 import ./printed { token_in, without_tokens }
 
 const three_concerts = """
@@ -12,18 +13,8 @@ const three_concerts = """
   put 3 2027-03-02 Oslo Sigrid
   """
 
-// Runs a test on a machine whose store, db, has three concerts.
-fn with_store(scene: fn()) {
-  scenarios.run(main, autostart: false, () => {
-    expect run(three_concerts) == CommandResult {}
-    scene()
-  })
-}
-
-fn run(script: Str) -> CommandResult { run_command("db", input: script) }
-
 test "a visitor's pages stay steady while an editor moves a concert" with scenarios {
-  with_store(() => {
+  with_store(three_concerts, () => {
     result =
       run("browse ann size=2\nmove 1 2027-04-01\nwait 1m\nnext ann\nprev ann\nbrowse bo city=Oslo")
     expect result.exit_code == 0 and without_tokens(result.stdout) == """
@@ -48,7 +39,7 @@ test "a visitor's pages stay steady while an editor moves a concert" with scenar
 
 test "a visitor's name can't pass for a token or a listing" with scenarios {
   name = each("next door", "  next FORGED", "  7 2027-01-01 Oslo Fake #")
-  with_store(() => {
+  with_store(three_concerts, () => {
     expect run("browse '{name}' to=2027-01-01").stdout == "'{name}': snapshot 1, expires in 15m0s\n"
   })
 }
@@ -56,7 +47,7 @@ test "a visitor's name can't pass for a token or a listing" with scenarios {
 const demo: [u8] = embed "../examples/demo.txt"
 
 test "the demo does what its comments say" with scenarios {
-  scenarios.run(main, autostart: false, () => {
+  with_no_store(() => {
     result = run_command("db", input: demo)
     expect result.exit_code == 0
     for line in [
@@ -71,7 +62,7 @@ test "the demo does what its comments say" with scenarios {
 }
 
 test "a token works in later runs, both ways, until it expires" with scenarios {
-  with_store(() => {
+  with_store(three_concerts, () => {
     first = run("browse ann size=2")
     next = token_in(first.stdout, "next")
     expect run("delete 3\ndelete 1\ncleanup").stdout == "removed 0 versions and 0 snapshots\n"
@@ -95,7 +86,7 @@ test "a token works in later runs, both ways, until it expires" with scenarios {
 }
 
 test "another store's token is refused, even if that store has the same listings" with scenarios {
-  with_store(() => {
+  with_store(three_concerts, () => {
     theirs =
       token_in(run_command("other", input: "{three_concerts}\nbrowse ann size=1").stdout, "next")
     expect run("browse ann size=1").exit_code == 0
@@ -105,7 +96,7 @@ test "another store's token is refused, even if that store has the same listings
 }
 
 test "a restored backup refuses a token for a snapshot that it never had" with scenarios {
-  with_store(() => {
+  with_store(three_concerts, () => {
     backup = Backup.new()
     next = token_in(run("browse ann size=2").stdout, "next")
     backup.restore()
@@ -118,7 +109,7 @@ test "a restored backup refuses a token for a snapshot that it never had" with s
 }
 
 test "a refused command changes nothing, and the script goes on" with scenarios {
-  with_store(() => {
+  with_store(three_concerts, () => {
     result = run("""
       move 9 2027-01-01
       delete 9
@@ -144,7 +135,7 @@ test "a refused command changes nothing, and the script goes on" with scenarios 
 }
 
 test "the clock can stand still, and reach the end of the year 9999" with scenarios {
-  with_store(() => {
+  with_store(three_concerts, () => {
     result = run("""
       wait 0s
       clock 9999-12-31T23:59:58Z
@@ -174,7 +165,7 @@ test "the clock can stand still, and reach the end of the year 9999" with scenar
 }
 
 test "a mistake in a script undoes its batch, but not an earlier one" with scenarios {
-  with_store(() => {
+  with_store(three_concerts, () => {
     expect run("delete 1\ncommit\ndelete 2\nmove 3") == CommandResult {
       exit_code: 2,
       stdout: "committed\n",
@@ -191,7 +182,7 @@ fn run_requiring_commit(script: [u8]) -> CommandResult {
 }
 
 test "with --require-commit, a request that's cut short does nothing" with scenarios {
-  scenarios.run(main, autostart: false, () => {
+  with_no_store(() => {
     cut_short = run_requiring_commit("""
       put 12 2027-03-01 Oslo Aurora
       put 123 2027-03-02 Oslo 'The Owls'
@@ -217,7 +208,8 @@ test "with --require-commit, a request that's cut short does nothing" with scena
 
 test "with --require-commit, a script can be empty, or end in blanks and comments" with scenarios {
   edits = "put 1 2027-03-01 Oslo Aurora\nget 1\nrestart\n\n# that's all\n"
-  scenarios.run(main, autostart: false, files: [("edits.txt", edits)], () => {
+  with_no_store(() => {
+    scenarios.write_file("edits.txt", edits)
     expect run_requiring_commit(each("", "\n# nothing")) == CommandResult {}
     expect run_command("--require-commit db edits.txt")
       == CommandResult { stdout: "1 2027-03-01 Oslo Aurora\n" }
@@ -225,7 +217,7 @@ test "with --require-commit, a script can be empty, or end in blanks and comment
 }
 
 test "with --require-commit, a mistake is reported without waiting for more input" with scenarios {
-  with_store(() => {
+  with_store(three_concerts, () => {
     front_end = start_command("--require-commit db")
     front_end.type_text("delete 1\nmove 3\n")
     expect front_end.wait_for_exit(1m) == 2
@@ -236,7 +228,7 @@ test "with --require-commit, a mistake is reported without waiting for more inpu
 }
 
 test "clock now expires tokens by real time" with scenarios {
-  with_store(() => {
+  with_store(three_concerts, () => {
     next = token_in(run("clock now\nbrowse ann size=1 ttl=1h").stdout, "next")
     _ = tasks.sleep(59m)
     expect run("clock now\nresume ann {next}").exit_code == 0
@@ -246,7 +238,7 @@ test "clock now expires tokens by real time" with scenarios {
 }
 
 test "a missing script, a damaged store and lost output are each reported" with scenarios {
-  with_store(() => {
+  with_store(three_concerts, () => {
     expect run_command("db x")
       == CommandResult { exit_code: 2, stderr: "listings: \"x\": no such file or folder\n" }
 
@@ -282,14 +274,10 @@ fn open_two_snapshots() -> Text {
 test "whatever fails, a batch is saved whole or not at all, and old tokens work" with scenarios {
   set_time_limit(120s)
   job = each(Job.edit_and_browse, Job.clean_up)
-  with_store(
-    () => check_all_or_nothing(
-      "db",
-      input: job.script,
-      reads: [open_two_snapshots()],
-      ignored_files: ["db/head", "db/log.a", "db/log.b"],
-    )
-  )
+  with_store(three_concerts, () => {
+    reads = [open_two_snapshots()]
+    check_all_or_nothing("db", input: job.script, reads: reads, ignored_files: files_of("db"))
+  })
 }
 
 // Ends the second of those snapshots, and writes enough for the store to clean up unasked.
@@ -298,7 +286,7 @@ fn flood() -> Text {
 }
 
 test "a live token keeps its pages through a cleanup that nobody asked for" with scenarios {
-  with_store(() => {
+  with_store(three_concerts, () => {
     next = token_in(run("browse ann size=2").stdout, "next")
     expect run("move 2 2027-03-20\nbrowse cy fresh=0s ttl=5m\ndelete 2\ndelete 3").exit_code == 0
 
@@ -324,39 +312,46 @@ test "a live token keeps its pages through a cleanup that nobody asked for" with
 test "whatever fails in a cleanup that nobody asked for, old tokens work" with scenarios {
   // After one cleanup, the next writes log.a in place of log.b.
   earlier = each("", "cleanup")
-  with_store(() => {
+  with_store(three_concerts, () => {
     expect run(earlier).exit_code == 0
-    check_all_or_nothing("db", input: flood(), reads: [open_two_snapshots()], ignored_files: [
-      "db/head", "db/log.a", "db/log.b",
-    ])
+    check_all_or_nothing(
+      "db",
+      input: flood(),
+      reads: [open_two_snapshots()],
+      ignored_files: files_of("db"),
+    )
   })
 }
 
 test "whatever fails, a reset is saved whole with its batch, or not at all" with scenarios {
   set_time_limit(120s)
-  with_store(() => {
+  with_store(three_concerts, () => {
     reads = [open_two_snapshots()]
     expect run("wait 2m").exit_code == 0
     check_all_or_nothing(
       "--require-commit db",
       input: "{Job.reset.script}\ncommit",
       reads: reads,
-      ignored_files: ["db/head", "db/log.a", "db/log.b"],
+      ignored_files: files_of("db"),
     )
   })
 }
 
 test "whatever fails, a new store can still be made" with scenarios {
-  scenarios.run(main, autostart: false, files: [("state", "status")], () => {
-    check_all_or_nothing("db", input: three_concerts, reads: ["db state"], ignored_files: [
-      "db/head", "db/log.a", "db/log.b",
-    ])
+  with_no_store(() => {
+    scenarios.write_file("state", "status")
+    check_all_or_nothing(
+      "db",
+      input: three_concerts,
+      reads: ["db state"],
+      ignored_files: files_of("db"),
+    )
   })
 }
 
 test "two runs at once act as if one ran after the other" with scenarios {
   (first, second) = (each(Job.all), each(Job.all))
-  with_store(() => {
+  with_store(three_concerts, () => {
     check_concurrent(
       "db",
       "db",
@@ -368,7 +363,7 @@ test "two runs at once act as if one ran after the other" with scenarios {
 }
 
 test "a run keeps the store through a commit, and reads it again after a restart" with scenarios {
-  with_store(() => {
+  with_store(three_concerts, () => {
     front_end = start_command("db")
     front_end.type_text("delete 1\ncommit\n")
     expect becomes_true(1m, () => front_end.stdout() == "committed\n")
@@ -387,7 +382,7 @@ test "a run keeps the store through a commit, and reads it again after a restart
 }
 
 test "a run that's open doesn't write over a backup that was restored meanwhile" with scenarios {
-  with_store(() => {
+  with_store(three_concerts, () => {
     backup = Backup.new()
     front_end = start_command("db")
     front_end.type_text("delete 1\ncommit\n")
@@ -406,7 +401,7 @@ test "a run that's open doesn't write over a backup that was restored meanwhile"
 }
 
 test "a token that's been printed survives a power cut in the middle of the run" with scenarios {
-  with_store(() => {
+  with_store(three_concerts, () => {
     process = start_command("db")
     process.type_text("browse ann size=2\nmove 3 2027-01-01\ncommit\ndelete 1\n")
     expect becomes_true(1m, () => process.stdout().ends_with("committed\n"))
@@ -428,7 +423,7 @@ test "a STORE that ends in /. means the same as one without it, even for a new s
     with scenarios {
   ending = each("/.", "/./.", "//.", "/./", "/")
   store = each("db", "./db", "new", "deep/new")
-  with_store(() => {
+  with_store(three_concerts, () => {
     spelled = "--require-commit {store}{ending}"
     expect run_command(spelled, input: "put 4 2027-03-04 Oslo Kygo\nrestart\nrestart\ncommit")
       == CommandResult { stdout: "committed\n" }
@@ -442,7 +437,7 @@ test "a STORE that ends in /. means the same as one without it, even for a new s
 
 test "other spellings of STORE, and restarts with nothing after them, change no answer"
     with scenarios {
-  scenarios.run(main, autostart: false, () => {
+  with_no_store(() => {
     expect run_command("shows", input: "put 1 2027-03-01 Oslo Aurora\nbrowse ann\n").stdout
       == "ann: snapshot 1, expires in 15m0s\n  1 2027-03-01 Oslo Aurora\n"
     expect run_command("shows/.", input: "get 1\nput 2 2027-03-02 Oslo Sigrid\nrestart\nstatus\n")

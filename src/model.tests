@@ -2,9 +2,9 @@
 // copies the whole table for each snapshot, and pages by offset. It calls none of the program's
 // code. A script can span several runs, and follow the tokens that earlier ones printed.
 import random
-import server/scenarios { run_command }
+import server/scenarios
 import ./backup { Backup }
-import ./main
+import ./machine { run, with_no_store }
 import ./printed { tokens_in, without_tokens }
 
 type Few = Int where 0 <= it <= 2
@@ -336,7 +336,7 @@ fn Model.print_status(edit self) {
 
 // Gives the script so far to the real program, and compares the outputs.
 fn Model.end_run(edit self) {
-  result = run_command("db", input: @script.join("\n"))
+  result = run(@script.join("\n"))
   expect without_tokens(result.stdout) == @output and result.stderr == ""
   expect result.exit_code == u8(@output.contains("refused"))
 
@@ -440,7 +440,7 @@ fn Model.take_step(edit self, step: Step) {
 }
 
 fn compare(steps: [Step]) {
-  scenarios.run(main.main, autostart: false, () => {
+  with_no_store(() => {
     var model = Model {}
     for id in 0..=4 {
       city = [City.tromso, :capitals, :unaccented, :tromso, :capitals][id]

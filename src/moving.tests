@@ -4,13 +4,12 @@ import sim
 import server/scenarios { CommandResult, run_command, start_command }
 import ./machine {
   all_files, aurora, copy_folder, finish, has_folder, kygo, link, listings_in, move, open_run, put,
-  remove, sigrid,
+  remove, sigrid, with_no_store,
 }
-import ./main
 
 // Runs a test on a machine whose store, shows, has one concert. The link current leads to it.
 fn with_shows(scene: fn()) {
-  scenarios.run(main.main, autostart: false, () => {
+  with_no_store(() => {
     put("shows", aurora)
     link("shows", "current")
     scene()

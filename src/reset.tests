@@ -1,14 +1,12 @@
 // Runs `clock reset` in the real main, on a simulated machine.
 import tasks
-import server/scenarios { CommandResult, run_command }
+import server/scenarios { CommandResult }
 import ./backup { Backup }
-import ./main
+import ./machine { run, with_no_store, with_store }
 import ./printed { token_in }
 
-fn run(script: Str) -> CommandResult { run_command("db", input: script) }
-
 test "a mistyped year can be put right" with scenarios {
-  scenarios.run(main.main, autostart: false, () => {
+  with_no_store(() => {
     mistyped = run("""
       put 1 2027-03-01 Oslo Aurora
       clock 2207-01-07T12:00:00Z
@@ -51,7 +49,7 @@ test "a mistyped year can be put right" with scenarios {
 }
 
 test "`clock reset now` comes back from the far future" with scenarios {
-  scenarios.run(main.main, autostart: false, () => {
+  with_no_store(() => {
     result = run("clock 9000-01-01T00:00:00Z\nclock reset now\nclock 8000-01-01T00:00:00Z\nstatus")
     expect result.exit_code == 0 and result.stdout == """
       removed 0 versions and 0 snapshots
@@ -67,15 +65,8 @@ const two_concerts = """
   put 2 2027-03-02 Oslo Sigrid
   """
 
-fn with_store(scene: fn()) {
-  scenarios.run(main.main, autostart: false, () => {
-    expect run(two_concerts) == CommandResult {}
-    scene()
-  })
-}
-
 test "after `clock reset now`, tokens expire by real time again" with scenarios {
-  with_store(() => {
+  with_store(two_concerts, () => {
     first = run("clock 2207-01-07T12:00:00Z\nclock reset now\nbrowse ann size=1 ttl=1h")
     next = token_in(first.stdout, "next")
     _ = tasks.sleep(59m)
@@ -89,7 +80,7 @@ test "a token from before a reset never gives a page, even if it had expired" wi
   before = each("", "wait 15m", "wait 15m\ncleanup", "move 1 2027-04-01")
   time = each("2027-01-07T11:00:00Z", "2027-01-07T12:00:00Z", "2027-01-07T12:01:00Z")
   after = each("", "restart")
-  with_store(() => {
+  with_store(two_concerts, () => {
     next = token_in(run("browse ann size=1").stdout, "next")
 
     // Cy's snapshot would last long enough for any of the old tokens.
@@ -120,7 +111,7 @@ test "a reset outside the years 1970 to 9999 is refused, and ends no session" wi
     ("1970-01-01T00:59:59+01:00", "the clock can't be before 1970"),
     ("9999-12-31T23:59:59.000001Z", "the clock can't pass the year 9999"),
   )
-  with_store(() => {
+  with_store(two_concerts, () => {
     look = "status\nresume ann {token_in(run("browse ann size=1").stdout, "next")}"
     seen = run(look).stdout
     expect run("clock reset {time}\n{look}")
@@ -130,14 +121,14 @@ test "a reset outside the years 1970 to 9999 is refused, and ends no session" wi
 
 test "a reset can reach either end of those years" with scenarios {
   time = each("1970-01-01T00:00:00.000Z", "9999-12-31T23:59:59.000Z")
-  with_store(() => {
+  with_store(two_concerts, () => {
     expect run("clock reset {time}").exit_code == 0
     expect run("status").stdout == "2 listings in 2 versions at {time}\n"
   })
 }
 
 test "a backup from before a reset has its sessions, until it's reset too" with scenarios {
-  with_store(() => {
+  with_store(two_concerts, () => {
     resume = "resume ann {token_in(run("browse ann size=1").stdout, "next")}"
     page = run(resume)
     backup = Backup.new()

@@ -1,7 +1,6 @@
 // A run with nothing left to do never waits for the store.
 import server/scenarios { CommandResult, becomes_true, run_command, start_command, write_file }
-import ./machine { aurora, finish, listings_in, open_run, put, sigrid }
-import ./main
+import ./machine { aurora, finish, listings_in, open_run, put, sigrid, with_no_store }
 
 // Lines that ask for nothing.
 table Idle | text: Str {
@@ -16,7 +15,7 @@ test "a run that has nothing left to do ends while another has the store" (
   requires_commit: Bool,
 ) with scenarios {
   arguments = if requires_commit { "--require-commit shows" } else { "shows" }
-  scenarios.run(main.main, autostart: false, () => {
+  with_no_store(() => {
     put("shows", aurora)
     idle = if has_begun {
       open_run(arguments, "get 1\nrestart\n")
@@ -31,7 +30,7 @@ test "a run that has nothing left to do ends while another has the store" (
 
 test "one that does have more to do waits its turn, even for a lone commit" with scenarios {
   (opening, batch) = (each("", "restart\n"), each("commit\n", "get 2\ncommit\n"))
-  scenarios.run(main.main, autostart: false, () => {
+  with_no_store(() => {
     holder = open_run("shows", "commit\n")
     waiting = start_command("shows")
     waiting.type_text("{opening}{batch}")
@@ -46,7 +45,7 @@ test "one that does have more to do waits its turn, even for a lone commit" with
 test "a script with nothing to do still makes a missing store, and reports a damaged one"
     with scenarios {
   (arguments, script) = (each("shows", "--require-commit shows"), each("", "# none", "restart"))
-  scenarios.run(main.main, autostart: false, () => {
+  with_no_store(() => {
     expect run_command(arguments, input: script) == CommandResult {}
     expect scenarios.read_file_bytes("shows/head") is not none and listings_in("shows").is_empty()
 
