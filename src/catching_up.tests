@@ -1,7 +1,7 @@
 // Runs the commands that act on a visitor's latest page in the real main, on a simulated machine.
-import server/scenarios { CommandResult, becomes_true, run_command, start_command }
+import server/scenarios { CommandResult, run_command }
 import ./backup { Backup }
-import ./machine { files_of, run, with_no_store, with_store }
+import ./machine { copy_folder, files_of, finish, open_run, run, with_no_store, with_store }
 import ./printed { token_in, without_tokens }
 
 // Runs a test on a store that has listings 1 to 6, on the first six days of March.
@@ -47,19 +47,13 @@ test "so is a page from a store that another has replaced during a restart" with
   verb = each(verbs)
   with_six(() => {
     expect run_command("other", input: "browse bo ttl=1h\nwait {each("0s", "15m")}").exit_code == 0
-    front_end = start_command("db")
-    front_end.type_text("browse ann size=2\nrestart\n")
-    expect becomes_true(1m, () => front_end.stdout().contains("next"))
-    for name in ["head", "log.a"] {
-      contents = scenarios.read_file_bytes("other/{name}") else panic("no {name}")
-      scenarios.write_file("db/{name}", contents)
-    }
+    front_end = open_run("db", "browse ann size=2\nrestart\n")
+    expect front_end.stdout().contains("next")
+    copy_folder("other", "db")
 
-    front_end.type_text("{verb} ann\nnext ann\n")
-    front_end.close_input()
-    expect front_end.wait_for_exit(1m) == 1
     refusal = "refused: the token isn't one that this store gave out"
-    expect front_end.stdout().ends_with("line 3 {refusal}\nline 4 {refusal}\n")
+    expect finish(front_end, "{verb} ann\nnext ann\n")
+      == CommandResult { exit_code: 1, stdout: "line 3 {refusal}\nline 4 {refusal}\n" }
   })
 }
 

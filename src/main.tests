@@ -4,7 +4,7 @@ import server/scenarios {
   CommandResult, becomes_true, check_all_or_nothing, check_concurrent, run_command, start_command,
 }
 import ./backup { Backup }
-import ./machine { files_of, run, with_no_store, with_store }
+import ./machine { files_of, finish, open_run, run, with_no_store, with_store }
 import ./printed { token_in, without_tokens }
 
 const three_concerts = """
@@ -364,9 +364,8 @@ test "two runs at once act as if one ran after the other" with scenarios {
 
 test "a run keeps the store through a commit, and reads it again after a restart" with scenarios {
   with_store(three_concerts, () => {
-    front_end = start_command("db")
-    front_end.type_text("delete 1\ncommit\n")
-    expect becomes_true(1m, () => front_end.stdout() == "committed\n")
+    front_end = open_run("db", "delete 1\ncommit\n")
+    expect front_end.stdout() == "committed\n"
 
     editor = start_command("db", piped_input: "move 2 2027-04-01\nget 2".bytes)
     expect scenarios.consistently(1m, () => editor.stdout() == "")
@@ -384,27 +383,24 @@ test "a run keeps the store through a commit, and reads it again after a restart
 test "a run that's open doesn't write over a backup that was restored meanwhile" with scenarios {
   with_store(three_concerts, () => {
     backup = Backup.new()
-    front_end = start_command("db")
-    front_end.type_text("delete 1\ncommit\n")
-    expect becomes_true(1m, () => front_end.stdout() == "committed\n")
+    front_end = open_run("db", "delete 1\ncommit\n")
+    expect front_end.stdout() == "committed\n"
 
     backup.restore()
-    front_end.type_text("delete 2\ncommit\n")
-    front_end.close_input()
-    exit_code = front_end.wait_for_exit(1m)
+    result = finish(front_end, "delete 2\ncommit\n")
     expect run("get 1\nget 2")
       == CommandResult { stdout: "1 2027-03-01 Oslo Aurora\n2 2027-03-01 Bergen 'The Owls'\n" }
-    expect exit_code == 3 and front_end.stdout() == "committed\n"
-    expect front_end.stderr()
-      == "listings: the last batch wasn't saved: head was changed during this run\n"
+    expect result == CommandResult {
+      exit_code: 3,
+      stderr: "listings: the last batch wasn't saved: head was changed during this run\n",
+    }
   })
 }
 
 test "a token that's been printed survives a power cut in the middle of the run" with scenarios {
   with_store(three_concerts, () => {
-    process = start_command("db")
-    process.type_text("browse ann size=2\nmove 3 2027-01-01\ncommit\ndelete 1\n")
-    expect becomes_true(1m, () => process.stdout().ends_with("committed\n"))
+    process = open_run("db", "browse ann size=2\nmove 3 2027-01-01\ncommit\ndelete 1\n")
+    expect process.stdout().ends_with("committed\n")
     scenarios.main_host().power_loss()
 
     result = run("get 1\nget 3\nresume ann {token_in(process.stdout(), "next")}")
