@@ -1,6 +1,10 @@
 // A copy of a store is a store of its own, even if it's made of hard links.
 import server/scenarios { CommandResult, check_all_or_nothing, check_concurrent, run_command }
-import ./machine { aurora, copy_as_links, files_of, kygo, listings_in, put, sigrid, with_no_store }
+import ./backup { Backup }
+import ./machine {
+  aurora, copy_as_links, files_of, kygo, listings_in, put, run, sigrid, three_concerts,
+  with_no_store, with_store,
+}
 import ./printed { token_in }
 
 // Runs a test on a machine with the store shows, and a copy of it that's made of hard links.
@@ -64,5 +68,18 @@ test "a store and its copy can be edited at the same time" with scenarios {
       second_input: "put {kygo}",
     )
     expect listings_in("shows") == [aurora, sigrid] and listings_in("copy") == [aurora, kygo]
+  })
+}
+
+test "a restored backup refuses a token for a snapshot that it never had" with scenarios {
+  with_store(three_concerts, () => {
+    backup = Backup.new()
+    next = token_in(run("browse ann size=2").stdout, "next")
+    backup.restore()
+
+    // Bo's snapshot gets the same number as Ann's did, but has concert 1 on its second page.
+    expect run("move 1 2027-04-01\nbrowse bo").stdout.starts_with("bo: snapshot 1,")
+    expect run("resume ann {next}").stdout
+      == "line 1 refused: the token isn't one that this store gave out\n"
   })
 }

@@ -4,10 +4,17 @@ import file_details
 import io
 import server/scenarios { CommandResult, HostProcess, becomes_true, run_command, start_command }
 import ./main
+import ./printed { token_in }
 
 pub const aurora = "1 2027-03-01 Oslo Aurora"
 pub const sigrid = "2 2027-03-02 Oslo Sigrid"
 pub const kygo = "3 2027-03-03 Bergen Kygo"
+
+pub const three_concerts = """
+  put 1 2027-03-01 Oslo Aurora
+  put 2 2027-03-01 Bergen 'The Owls'
+  put 3 2027-03-02 Oslo Sigrid
+  """
 
 pub fn with_no_store(scene: fn()) { scenarios.run(main.main, autostart: false, scene) }
 
@@ -25,6 +32,15 @@ pub fn run(script: Str) -> CommandResult { run_command("db", input: script) }
 // A crash can leave other bytes in these for the same state, so tests compare answers instead.
 pub fn files_of(store: Str) -> List<Text> {
   ["head", "log.a", "log.b"].map(name => "{store}/{name}")
+}
+
+// Leaves two snapshots open on `three_concerts`, for 15 and 5 minutes. Returns a command that
+// prints the store's state, and a page of the first snapshot.
+pub fn open_two_snapshots() -> Text {
+  next = token_in(run("browse ann size=1").stdout, "next")
+  expect run("move 2 2027-03-20\nbrowse cy fresh=0s ttl=5m\ndelete 3").exit_code == 0
+  scenarios.write_file("state", "status\nget 1\nget 2\nresume ann {next}\nnext ann")
+  "db state"
 }
 
 pub fn put(store: Str, listing: Str) {

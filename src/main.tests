@@ -1,17 +1,12 @@
 // These tests run the real main on a simulated machine.
 import tasks
 import server/scenarios {
-  CommandResult, becomes_true, check_all_or_nothing, check_concurrent, run_command, start_command,
+  CommandResult, check_all_or_nothing, check_concurrent, run_command, start_command,
 }
-import ./backup { Backup }
-import ./machine { files_of, finish, open_run, run, with_no_store, with_store }
+import ./machine {
+  files_of, open_run, open_two_snapshots, run, three_concerts, with_no_store, with_store,
+}
 import ./printed { token_in, without_tokens }
-
-const three_concerts = """
-  put 1 2027-03-01 Oslo Aurora
-  put 2 2027-03-01 Bergen 'The Owls'
-  put 3 2027-03-02 Oslo Sigrid
-  """
 
 test "a visitor's pages stay steady while an editor moves a concert" with scenarios {
   with_store(three_concerts, () => {
@@ -95,19 +90,6 @@ test "another store's token is refused, even if that store has the same listings
   })
 }
 
-test "a restored backup refuses a token for a snapshot that it never had" with scenarios {
-  with_store(three_concerts, () => {
-    backup = Backup.new()
-    next = token_in(run("browse ann size=2").stdout, "next")
-    backup.restore()
-
-    // Bo's snapshot gets the same number as Ann's did, but has concert 1 on its second page.
-    expect run("move 1 2027-04-01\nbrowse bo").stdout.starts_with("bo: snapshot 1,")
-    expect run("resume ann {next}").stdout
-      == "line 1 refused: the token isn't one that this store gave out\n"
-  })
-}
-
 test "a refused command changes nothing, and the script goes on" with scenarios {
   with_store(three_concerts, () => {
     result = run("""
@@ -177,56 +159,6 @@ test "a mistake in a script undoes its batch, but not an earlier one" with scena
   })
 }
 
-fn run_requiring_commit(script: [u8]) -> CommandResult {
-  run_command("--require-commit db", input: script)
-}
-
-test "with --require-commit, a request that's cut short does nothing" with scenarios {
-  with_no_store(() => {
-    cut_short = run_requiring_commit("""
-      put 12 2027-03-01 Oslo Aurora
-      put 123 2027-03-02 Oslo 'The Owls'
-      commit
-      get 12
-      move 123 2027-04-01
-      delete 12
-      """)
-    expect run("get 12\nget 123")
-      == CommandResult { stdout: "12 2027-03-01 Oslo Aurora\n123 2027-03-02 Oslo 'The Owls'\n" }
-    expect cut_short == CommandResult {
-      exit_code: 2,
-      stdout: "committed\n",
-      stderr: "listings: the last batch had no `commit`, so none of it ran\n",
-    }
-
-    expect run_requiring_commit("delete 123\nrestart\nget 123\nget 12\ncommit") == CommandResult {
-      exit_code: 1,
-      stdout: "line 3 refused: there's no listing 123\n12 2027-03-01 Oslo Aurora\ncommitted\n",
-    }
-  })
-}
-
-test "with --require-commit, a script can be empty, or end in blanks and comments" with scenarios {
-  edits = "put 1 2027-03-01 Oslo Aurora\nget 1\nrestart\n\n# that's all\n"
-  with_no_store(() => {
-    scenarios.write_file("edits.txt", edits)
-    expect run_requiring_commit(each("", "\n# nothing")) == CommandResult {}
-    expect run_command("--require-commit db edits.txt")
-      == CommandResult { stdout: "1 2027-03-01 Oslo Aurora\n" }
-  })
-}
-
-test "with --require-commit, a mistake is reported without waiting for more input" with scenarios {
-  with_store(three_concerts, () => {
-    front_end = start_command("--require-commit db")
-    front_end.type_text("delete 1\nmove 3\n")
-    expect front_end.wait_for_exit(1m) == 2
-    expect front_end.stderr()
-      == "listings: line 2: usage: move ID DATE; the last batch had no `commit` before this line\n"
-    expect run("get 1").exit_code == 0
-  })
-}
-
 test "clock now expires tokens by real time" with scenarios {
   with_store(three_concerts, () => {
     next = token_in(run("clock now\nbrowse ann size=1 ttl=1h").stdout, "next")
@@ -254,21 +186,13 @@ test "a missing script, a damaged store and lost output are each reported" with 
   })
 }
 
-// Each of these can be run twice with the same effect as once.
+// Each of these can be run twice with the same effect as once. After `open_two_snapshots`,
+// `clean_up` ends the second snapshot.
 table Job         | script: Str {
   edit_and_browse | "move 1 2027-04-01\nput 4 2027-03-03 Oslo Susanne\nbrowse bo fresh=0s"
   clean_up        | "clock 1970-01-01T00:10:00Z\nmove 2 2027-04-02\ncleanup"
   reset           | "move 1 2027-04-03\nclock reset 1970-01-01T00:01:00Z\nmove 2 2027-04-03"
   look            | "get 1\nget 2"
-}
-
-// Leaves two snapshots open, of which `clean_up` ends the second. Returns a command that prints the
-// store's state, and a page of the first snapshot.
-fn open_two_snapshots() -> Text {
-  next = token_in(run("browse ann size=1").stdout, "next")
-  expect run("move 2 2027-03-20\nbrowse cy fresh=0s ttl=5m\ndelete 3").exit_code == 0
-  scenarios.write_file("state", "status\nget 1\nget 2\nresume ann {next}\nnext ann")
-  "db state"
 }
 
 test "whatever fails, a batch is saved whole or not at all, and old tokens work" with scenarios {
@@ -280,7 +204,7 @@ test "whatever fails, a batch is saved whole or not at all, and old tokens work"
   })
 }
 
-// Ends the second of those snapshots, and writes enough for the store to clean up unasked.
+// Ends the second of `open_two_snapshots`, and writes enough for the store to clean up unasked.
 fn flood() -> Text {
   "clock 1970-01-01T00:10:00Z\nput 9 2027-03-01 Oslo {"x".repeat(64 * 1024)}\ndelete 9\n"
 }
@@ -323,20 +247,6 @@ test "whatever fails in a cleanup that nobody asked for, old tokens work" with s
   })
 }
 
-test "whatever fails, a reset is saved whole with its batch, or not at all" with scenarios {
-  set_time_limit(120s)
-  with_store(three_concerts, () => {
-    reads = [open_two_snapshots()]
-    expect run("wait 2m").exit_code == 0
-    check_all_or_nothing(
-      "--require-commit db",
-      input: "{Job.reset.script}\ncommit",
-      reads: reads,
-      ignored_files: files_of("db"),
-    )
-  })
-}
-
 test "whatever fails, a new store can still be made" with scenarios {
   with_no_store(() => {
     scenarios.write_file("state", "status")
@@ -359,41 +269,6 @@ test "two runs at once act as if one ran after the other" with scenarios {
       first_input: first.script,
       second_input: second.script,
     )
-  })
-}
-
-test "a run keeps the store through a commit, and reads it again after a restart" with scenarios {
-  with_store(three_concerts, () => {
-    front_end = open_run("db", "delete 1\ncommit\n")
-    expect front_end.stdout() == "committed\n"
-
-    editor = start_command("db", piped_input: "move 2 2027-04-01\nget 2".bytes)
-    expect scenarios.consistently(1m, () => editor.stdout() == "")
-
-    front_end.type_text("restart\n")
-    expect editor.wait_for_exit(1m) == 0
-    front_end.type_text("get 2\ncommit\n")
-    expect becomes_true(
-      1m,
-      () => front_end.stdout() == "committed\n2 2027-04-01 Bergen 'The Owls'\ncommitted\n",
-    )
-  })
-}
-
-test "a run that's open doesn't write over a backup that was restored meanwhile" with scenarios {
-  with_store(three_concerts, () => {
-    backup = Backup.new()
-    front_end = open_run("db", "delete 1\ncommit\n")
-    expect front_end.stdout() == "committed\n"
-
-    backup.restore()
-    result = finish(front_end, "delete 2\ncommit\n")
-    expect run("get 1\nget 2")
-      == CommandResult { stdout: "1 2027-03-01 Oslo Aurora\n2 2027-03-01 Bergen 'The Owls'\n" }
-    expect result == CommandResult {
-      exit_code: 3,
-      stderr: "listings: the last batch wasn't saved: head was changed during this run\n",
-    }
   })
 }
 

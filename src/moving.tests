@@ -2,9 +2,10 @@
 import io
 import sim
 import server/scenarios { CommandResult, run_command, start_command }
+import ./backup { Backup }
 import ./machine {
   all_files, aurora, copy_folder, finish, has_folder, kygo, link, listings_in, move, open_run, put,
-  remove, sigrid, with_no_store,
+  remove, run, sigrid, three_concerts, with_no_store, with_store,
 }
 
 // Runs a test on a machine whose store, shows, has one concert. The link current leads to it.
@@ -45,6 +46,23 @@ test "after a restart, it opens the copy" with scenarios {
     replace_with_copy(store)
     put(store, kygo)
     expect finish(first, "get 3\ncommit\n") == CommandResult { stdout: "{kygo}\ncommitted\n" }
+  })
+}
+
+test "a run that's open doesn't write over a backup that was restored meanwhile" with scenarios {
+  with_store(three_concerts, () => {
+    backup = Backup.new()
+    front_end = open_run("db", "delete 1\ncommit\n")
+    expect front_end.stdout() == "committed\n"
+
+    backup.restore()
+    result = finish(front_end, "delete 2\ncommit\n")
+    expect run("get 1\nget 2")
+      == CommandResult { stdout: "1 2027-03-01 Oslo Aurora\n2 2027-03-01 Bergen 'The Owls'\n" }
+    expect result == CommandResult {
+      exit_code: 3,
+      stderr: "listings: the last batch wasn't saved: head was changed during this run\n",
+    }
   })
 }
 

@@ -1,8 +1,8 @@
 // Runs `clock reset` in the real main, on a simulated machine.
 import tasks
-import server/scenarios { CommandResult }
+import server/scenarios { CommandResult, check_all_or_nothing }
 import ./backup { Backup }
-import ./machine { run, with_no_store, with_store }
+import ./machine { files_of, open_two_snapshots, run, three_concerts, with_no_store, with_store }
 import ./printed { token_in }
 
 test "a mistyped year can be put right" with scenarios {
@@ -137,5 +137,19 @@ test "a backup from before a reset has its sessions, until it's reset too" with 
     backup.restore()
     expect run(resume) == page
     expect run("clock reset 2027-01-07T12:00:00Z\n{resume}").exit_code == 1
+  })
+}
+
+test "whatever fails, a reset is saved whole with its batch, or not at all" with scenarios {
+  set_time_limit(120s)
+  with_store(three_concerts, () => {
+    reads = [open_two_snapshots()]
+    expect run("wait 2m").exit_code == 0
+    check_all_or_nothing(
+      "--require-commit db",
+      input: "move 1 2027-04-03\nclock reset 1970-01-01T00:01:00Z\nmove 2 2027-04-03\ncommit",
+      reads: reads,
+      ignored_files: files_of("db"),
+    )
   })
 }

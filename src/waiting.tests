@@ -1,6 +1,26 @@
-// A run with nothing left to do never waits for the store.
+// Runs take turns with a store, but one with nothing left to do never waits for it.
 import server/scenarios { CommandResult, becomes_true, run_command, start_command, write_file }
-import ./machine { aurora, finish, listings_in, open_run, put, sigrid, with_no_store }
+import ./machine {
+  aurora, finish, listings_in, open_run, put, sigrid, three_concerts, with_no_store, with_store,
+}
+
+test "a run keeps the store through a commit, and reads it again after a restart" with scenarios {
+  with_store(three_concerts, () => {
+    front_end = open_run("db", "delete 1\ncommit\n")
+    expect front_end.stdout() == "committed\n"
+
+    editor = start_command("db", piped_input: "move 2 2027-04-01\nget 2".bytes)
+    expect scenarios.consistently(1m, () => editor.stdout() == "")
+
+    front_end.type_text("restart\n")
+    expect editor.wait_for_exit(1m) == 0
+    front_end.type_text("get 2\ncommit\n")
+    expect becomes_true(
+      1m,
+      () => front_end.stdout() == "committed\n2 2027-04-01 Bergen 'The Owls'\ncommitted\n",
+    )
+  })
+}
 
 // Lines that ask for nothing.
 table Idle | text: Str {

@@ -1,8 +1,57 @@
-// Cuts a script off at any byte, and compares a run under --require-commit with a plain run, on
-// another store, of just the batches that were finished.
-import server/scenarios { run_command }
-import ./machine { with_no_store }
+// With --require-commit, only a batch that was finished is run.
+import server/scenarios { CommandResult, run_command, start_command }
+import ./machine { run, three_concerts, with_no_store, with_store }
 import ./printed { without_tokens }
+
+fn run_requiring_commit(script: [u8]) -> CommandResult {
+  run_command("--require-commit db", input: script)
+}
+
+test "with --require-commit, a request that's cut short does nothing" with scenarios {
+  with_no_store(() => {
+    cut_short = run_requiring_commit("""
+      put 12 2027-03-01 Oslo Aurora
+      put 123 2027-03-02 Oslo 'The Owls'
+      commit
+      get 12
+      move 123 2027-04-01
+      delete 12
+      """)
+    expect run("get 12\nget 123")
+      == CommandResult { stdout: "12 2027-03-01 Oslo Aurora\n123 2027-03-02 Oslo 'The Owls'\n" }
+    expect cut_short == CommandResult {
+      exit_code: 2,
+      stdout: "committed\n",
+      stderr: "listings: the last batch had no `commit`, so none of it ran\n",
+    }
+
+    expect run_requiring_commit("delete 123\nrestart\nget 123\nget 12\ncommit") == CommandResult {
+      exit_code: 1,
+      stdout: "line 3 refused: there's no listing 123\n12 2027-03-01 Oslo Aurora\ncommitted\n",
+    }
+  })
+}
+
+test "with --require-commit, a script can be empty, or end in blanks and comments" with scenarios {
+  edits = "put 1 2027-03-01 Oslo Aurora\nget 1\nrestart\n\n# that's all\n"
+  with_no_store(() => {
+    scenarios.write_file("edits.txt", edits)
+    expect run_requiring_commit(each("", "\n# nothing")) == CommandResult {}
+    expect run_command("--require-commit db edits.txt")
+      == CommandResult { stdout: "1 2027-03-01 Oslo Aurora\n" }
+  })
+}
+
+test "with --require-commit, a mistake is reported without waiting for more input" with scenarios {
+  with_store(three_concerts, () => {
+    front_end = start_command("--require-commit db")
+    front_end.type_text("delete 1\nmove 3\n")
+    expect front_end.wait_for_exit(1m) == 2
+    expect front_end.stderr()
+      == "listings: line 2: usage: move ID DATE; the last batch had no `commit` before this line\n"
+    expect run("get 1").exit_code == 0
+  })
+}
 
 // Most of these are another command, or a mistake, if they're cut short.
 table Line  | text: Str {
@@ -41,10 +90,12 @@ fn contents_of(store: Str) -> Text {
   run_command(store, input: "status\nbrowse ann fresh=0s").stdout
 }
 
+// Compares a run under --require-commit with a plain run, on another store, of just the batches
+// that were finished.
 fn check_cut(input: [u8]) {
   with_no_store(() => {
     (finished, is_cut_short) = finished_part(input)
-    result = run_command("--require-commit db", input: input)
+    result = run_requiring_commit(input)
     expected = run_command("other", input: finished)
 
     expect contents_of("db") == contents_of("other")
