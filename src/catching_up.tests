@@ -43,7 +43,7 @@ test "a session that has ended is refused as its tokens are" with scenarios {
   })
 }
 
-test "so is a page from a store that another has replaced during a restart" with scenarios {
+test "a latest page is refused if its store was replaced during a restart" with scenarios {
   verb = each(verbs)
   with_six(() => {
     expect run_command("other", input: "browse bo ttl=1h\nwait {each("0s", "15m")}").exit_code == 0
@@ -352,7 +352,7 @@ test "a refreshed session has its own life, and is refused after it" with scenar
   })
 }
 
-test "any other option of refresh is a mistake" with scenarios {
+test "an option of refresh other than fresh or ttl is a mistake" with scenarios {
   with_no_store(() => {
     expect run("browse ann\nrefresh ann city=Oslo") == CommandResult {
       exit_code: 2,

@@ -25,7 +25,7 @@ test "looking at a copy made of hard links leaves the original as it was" with s
   })
 }
 
-test "each takes its own edits, and follows a token from before the copy" with scenarios {
+test "a store and its copy each take their own edits, and follow an earlier token" with scenarios {
   edits = [("shows", sigrid), ("copy", kygo)]
   first = each(0..2)
   with_no_store(() => {

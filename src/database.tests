@@ -46,7 +46,7 @@ test "cleanup takes a version out of the files once its snapshot has expired" {
   expect is_on_disk("Oslo") and not is_on_disk("Bergen")
 }
 
-test "a reset takes it out of the files at once" {
+test "a reset takes an old version out of the files at once" {
   with_database((edit database) => {
     database.apply(:put(concert(1, 10, "Bergen")))
     visit(edit database)

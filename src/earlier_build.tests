@@ -60,7 +60,7 @@ test "an earlier build's log has its listings, snapshots and clock" with scenari
   })
 }
 
-test "so has one that its cleanup rewrote" with scenarios {
+test "a log that an earlier build rewrote has its listings, snapshots and clock" with scenarios {
   with_earlier_store(true, () => {
     expect answers_without_tokens(
       "status\nget 7\nbrowse cy fresh=61s size=1\nbrowse di fresh=60s size=1"
@@ -98,7 +98,7 @@ test "an earlier build's tokens work until they expire, whatever this one writes
   })
 }
 
-test "so does a token with a stamp" with scenarios {
+test "an earlier build's token with a stamp works, whatever this one writes" with scenarios {
   (change, token) = (each("", "delete 2\ncleanup"), each(stamped_next, refreshed_bookmark))
   with_no_store(() => {
     for (name, contents) in stamped { scenarios.write_file("db/{name}", contents) }

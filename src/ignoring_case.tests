@@ -137,7 +137,7 @@ test "case counts in a visitor's name" with scenarios {
   })
 }
 
-test "it counts in commands and the names of options too" with scenarios {
+test "case counts in commands and the names of options" with scenarios {
   with_no_store(() => {
     expect output_of(each("Browse ann", "browse ann City=Oslo"), exit_code: 2) == ""
   })

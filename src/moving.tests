@@ -39,7 +39,7 @@ test "a run stops once its store has been replaced by a copy" with scenarios {
   })
 }
 
-test "after a restart, it opens the copy" with scenarios {
+test "after a restart, a run opens the copy that has replaced its store" with scenarios {
   store = each("shows", "current")
   with_shows(() => {
     first = open_run(store, "get 1\nrestart\n")
@@ -120,7 +120,7 @@ test "however a run loses its store, its next batch is neither saved nor answere
   })
 }
 
-test "with no batch left, it ends as usual" with scenarios {
+test "a run that loses its store ends as usual if it has no batch left" with scenarios {
   with_shows(() => {
     process = open_run("current", "commit\n")
     each(Loss.all).happen()

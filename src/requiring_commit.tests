@@ -126,7 +126,11 @@ test "wherever one script is cut off, the store holds what its finished batches 
   check_cut(script.bytes[..each(0..=script.size)])
 }
 
-test "so it does for any script" (lines: List<Line>, lost: u8, is_crlf: Bool) with scenarios {
+test "wherever any script is cut off, the store holds what its finished batches did" (
+  lines: List<Line>,
+  lost: u8,
+  is_crlf: Bool,
+) with scenarios {
   script = lines.map(line => line.text).join(if is_crlf { "\r\n" } else { "\n" })
   check_cut(script.bytes[..script.size - Int(lost) % (script.size + 1)])
 }

@@ -119,7 +119,7 @@ test "a reset outside the years 1970 to 9999 is refused, and ends no session" wi
   })
 }
 
-test "a reset can reach either end of those years" with scenarios {
+test "a reset can reach the start of 1970 and the end of 9999" with scenarios {
   time = each("1970-01-01T00:00:00.000Z", "9999-12-31T23:59:59.000Z")
   with_store(two_concerts, () => {
     expect run("clock reset {time}").exit_code == 0

@@ -28,4 +28,4 @@ test "a token that's cut short, lengthened or changed anywhere is refused" {
   expect read("{token}A", ours) fails :invalid
 }
 
-test "other text is refused" (text: Text) { expect read(text, ours) fails :invalid }
+test "text that isn't a token is refused" (text: Text) { expect read(text, ours) fails :invalid }

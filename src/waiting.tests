@@ -48,7 +48,7 @@ test "a run that has nothing left to do ends while another has the store" (
   })
 }
 
-test "one that does have more to do waits its turn, even for a lone commit" with scenarios {
+test "a run that has more to do waits its turn, even for a lone commit" with scenarios {
   (opening, batch) = (each("", "restart\n"), each("commit\n", "get 2\ncommit\n"))
   with_no_store(() => {
     holder = open_run("shows", "commit\n")
