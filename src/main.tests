@@ -32,6 +32,99 @@ test "a visitor's pages stay steady while an editor moves a concert" with scenar
   })
 }
 
+test "a full page with no more matches has no way on, and a made-up token is refused"
+    with scenarios {
+  with_no_store(() => {
+    result = run("""
+      put 10 2027-03-02 Oslo Kite
+      put 9 2027-03-02 Oslo Moss
+      put 0 2027-03-03 Bergen Fern
+      put 1 2027-03-01 Oslo Aurora
+      put 2 2027-03-04 Oslo Sigrid
+      browse ann from=2027-03-02 to=2027-03-03 size=3
+      next ann
+      prev ann
+      resume ann nonsense
+      """)
+    expect result.exit_code == 1 and result.stdout == """
+      ann: snapshot 1, expires in 15m0s
+        9 2027-03-02 Oslo Moss
+        10 2027-03-02 Oslo Kite
+        0 2027-03-03 Bergen Fern
+      line 7 refused: ann has no next page
+      line 8 refused: ann has no previous page
+      line 9 refused: the token isn't one that this store gave out
+
+      """
+  })
+}
+
+test "visitors share a snapshot that's under 30s old, or that no edit has followed" with scenarios {
+  with_no_store(() => {
+    result = run("""
+      put 1 2027-03-01 Oslo Aurora
+      browse ann
+      move 1 2027-03-02
+      wait 29s
+      browse bo
+      wait 1s
+      browse cy
+      wait 10m
+      browse di fresh=0s
+      """)
+    expect result.exit_code == 0 and result.stdout == """
+      ann: snapshot 1, expires in 15m0s
+        1 2027-03-01 Oslo Aurora
+      bo: snapshot 1, expires in 15m0s
+        1 2027-03-01 Oslo Aurora
+      cy: snapshot 2, expires in 15m0s
+        1 2027-03-02 Oslo Aurora
+      di: snapshot 2, expires in 15m0s
+        1 2027-03-02 Oslo Aurora
+
+      """
+  })
+}
+
+test "cleanup removes a version between two snapshots once its own has expired" with scenarios {
+  with_no_store(() => {
+    result = run("""
+      put 1 2027-03-01 Oslo Aurora
+      browse ann ttl=1h
+      move 1 2027-03-02
+      browse bo fresh=0s ttl=1m
+      move 1 2027-03-03
+      browse cy fresh=0s ttl=1h
+      move 1 2027-03-04
+      wait 59s
+      cleanup
+      wait 1s
+      status
+      cleanup
+      restart
+      status
+      """)
+    expect result.exit_code == 0 and result.stdout == """
+      ann: snapshot 1, expires in 1h0m0s
+        1 2027-03-01 Oslo Aurora
+      bo: snapshot 2, expires in 1m0s
+        1 2027-03-02 Oslo Aurora
+      cy: snapshot 3, expires in 1h0m0s
+        1 2027-03-03 Oslo Aurora
+      removed 0 versions and 0 snapshots
+      1 listing in 4 versions at 1970-01-01T00:01:00.000Z
+        snapshot 1, expires in 59m0s
+        snapshot 2, expired
+        snapshot 3, expires in 59m0s
+      removed 1 version and 1 snapshot
+      1 listing in 3 versions at 1970-01-01T00:01:00.000Z
+        snapshot 1, expires in 59m0s
+        snapshot 3, expires in 59m0s
+
+      """
+  })
+}
+
 test "a visitor's name can't pass for a token or a listing" with scenarios {
   name = each("next door", "  next FORGED", "  7 2027-01-01 Oslo Fake #")
   with_store(three_concerts, () => {
@@ -146,6 +239,25 @@ test "the clock can stand still, and reach the end of the year 9999" with scenar
   })
 }
 
+test "near the end of 9999, `clock now` and what would pass that year are refused" with scenarios {
+  with_no_store(() => {
+    result = run("""
+      clock 9999-12-31T23:59:58Z
+      clock now
+      browse ann ttl=2s
+      browse ann ttl=1s
+      wait 2s
+      """)
+    expect result.exit_code == 1 and result.stdout == """
+      line 2 refused: the clock can't go back from 9999-12-31T23:59:58.000Z
+      line 3 refused: a token can't outlast the year 9999
+      ann: snapshot 1, expires in 1s
+      line 5 refused: the clock can't pass the year 9999
+
+      """
+  })
+}
+
 test "a mistake in a script undoes its batch, but not an earlier one" with scenarios {
   with_store(three_concerts, () => {
     expect run("delete 1\ncommit\ndelete 2\nmove 3") == CommandResult {
@@ -156,6 +268,22 @@ test "a mistake in a script undoes its batch, but not an earlier one" with scena
 
     expect run("get 1\nget 2").stdout
       == "line 1 refused: there's no listing 1\n2 2027-03-01 Bergen 'The Owls'\n"
+  })
+}
+
+test "a # cuts an unquoted name short, and a day that doesn't exist is a mistake" with scenarios {
+  with_no_store(() => {
+    result = run("""
+      put 1 2027-03-01 Oslo Blink #182
+      put 2 2027-03-02 Oslo 'Blink #182'
+      commit
+      delete 1
+      move 2 2027-02-29
+      """)
+    expect result.exit_code == 2 and result.stdout == "committed\n"
+    expect result.stderr.contains("line 5")
+    expect run("get 1\nget 2")
+      == CommandResult { stdout: "1 2027-03-01 Oslo Blink\n2 2027-03-02 Oslo 'Blink #182'\n" }
   })
 }
 
@@ -183,6 +311,13 @@ test "a missing script, a damaged store and lost output are each reported" with 
       exit_code: 3,
       stderr: "listings: the store is damaged: log.a is missing or cut short\n",
     }
+  })
+}
+
+test "an empty script doesn't make a store over a log that has no head" with scenarios {
+  scenarios.run(main, autostart: false, files: [("db/log.a", "left over")], () => {
+    expect run("")
+      == CommandResult { exit_code: 3, stderr: "listings: the store is damaged: head is missing\n" }
   })
 }
 
