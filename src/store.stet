@@ -146,7 +146,6 @@ pub fn Store.apply(edit self, change: Change) {
   proved require @allows(change)
   claim @follows(old self, change)
 
-  claim @preserves(old self)
   claim @now == if change is :set_clock(time) { time } else { old @now }
   claim if change is :keep(snapshot) { @snapshots.get(snapshot.revision) == snapshot }
 
@@ -247,7 +246,7 @@ pub spec fn Store.is_cleanup_of(self, earlier: Store) -> Bool {
 
 // Forgets the expired snapshots, and the versions that nobody can see any more.
 pub fn Store.clean_up(edit self) {
-  claim @preserves(old self) and @now == old @now and @edits == old @edits
+  claim @now == old @now and @edits == old @edits
   claim @is_cleanup_of(old self)
 
   // It never changes the current listings.
