@@ -15,8 +15,8 @@ const small_journal_bytes = 64 * 1024
 pub type Database {
   pub readonly store: Store,
   journal: Journal,
-  unsaved: List<u8> = [],        // The changes since the last commit.
-  has_cleaned_up: Bool = false,  // If so, the next commit rewrites the journal.
+  unsaved: List<u8> = [],      // The changes since the last commit.
+  must_rewrite: Bool = false,  // A cleanup or a reset has no Change, so it needs a whole new log.
 }
   claim every pub method {
     if succeeds and (old self).is_savable() { @is_savable() }
@@ -25,7 +25,7 @@ pub type Database {
 
 // Whether a commit now would leave a journal that rebuilds this store.
 pub spec fn Database.is_savable(self) -> Bool {
-  @has_cleaned_up or @store.is_saved_as(@saved() + @unsaved)
+  @must_rewrite or @store.is_saved_as(@saved() + @unsaved)
 }
 
 // The bytes that the journal holds.
@@ -109,14 +109,14 @@ pub fn Database.clean_up(edit self) {
   claim @store.is_cleanup_of(old @store)
 
   @store.clean_up()
-  @has_cleaned_up = true
+  @must_rewrite = true
 }
 
 pub fn Database.reset_clock(edit self, time: Moment) {
   proved require Moment.epoch() <= time <= store.last_moment
 
   @store.reset_clock(time)
-  @has_cleaned_up = true
+  @must_rewrite = true
 }
 
 // Saves all that has happened since the last commit, or none of it. If the journal has doubled
@@ -131,13 +131,13 @@ pub fn Database.commit(edit self) {
   claim @store.preserves(old @store) and @store.now == old @store.now
   claim every listing: Listing { @lists(listing) == (old self).lists(listing) }
 
-  if @unsaved.is_empty() and not @has_cleaned_up { return @journal.check_files() }
+  if @unsaved.is_empty() and not @must_rewrite { return @journal.check_files() }
   if @journal.size() + @unsaved.size > max(2 * @journal.first_size(), small_journal_bytes) {
     @clean_up()
   }
 
-  if @has_cleaned_up { @journal.replace(@store.history()) } else { @journal.append(@unsaved) }
+  if @must_rewrite { @journal.replace(@store.history()) } else { @journal.append(@unsaved) }
 
   @unsaved = []
-  @has_cleaned_up = false
+  @must_rewrite = false
 }
