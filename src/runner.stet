@@ -6,7 +6,7 @@ import ./browsing { Place, Refusal, Ticket }
 import ./database { Database }
 import ./index { Difference }
 import ./listing { Id, Listing, Name }
-import ./script { Command, Direction, Search }
+import ./script { Command, Direction, Search, When }
 import ./snapshots { Terms }
 import ./store { last_moment }
 import ./token { Secret }
@@ -49,7 +49,7 @@ pub fn run(command: Command, edit db: Database, edit visitors: Visitors) -> Text
   claim db.store.reuses_no_number(old db.store)
 
   // However wrong the clock is, it can be put right.
-  claim if command is :reset_clock(some(moment)) {
+  claim if command is :reset_clock(:at(moment)) {
     succeeds == (Moment.epoch() <= moment <= last_moment)
   }
 
@@ -57,8 +57,8 @@ pub fn run(command: Command, edit db: Database, edit visitors: Visitors) -> Text
   claim if succeeds {
     match command {
       :wait(duration) => db.store.now == old db.store.now + duration
-      :set_clock(moment) | :reset_clock(some(moment)) => db.store.now == moment
-      :read_system_clock | :reset_clock(none) => true
+      :set_clock(:at(moment)) | :reset_clock(:at(moment)) => db.store.now == moment
+      :set_clock(:now) | :reset_clock(:now) => true
       else => db.store.now == old db.store.now
     }
   }
@@ -96,9 +96,8 @@ pub fn run(command: Command, edit db: Database, edit visitors: Visitors) -> Text
     :changes(name) => return visitors.changes(name, db)
     :refresh(name, terms) => return visitors.refresh(name, terms, edit db)
     :wait(duration) => set_clock(edit db, db.store.now + duration)
-    :set_clock(moment) => set_clock(edit db, moment)
-    :read_system_clock => set_clock(edit db, Clock.now())
-    :reset_clock(moment) => return reset_clock(edit db, moment else Clock.now())
+    :set_clock(when) => set_clock(edit db, moment_of(when))
+    :reset_clock(when) => return reset_clock(edit db, moment_of(when))
     :cleanup => return report_removals(edit db, (edit cleaned) => cleaned.clean_up())
     :status => return status(db.store)
   }
@@ -108,6 +107,13 @@ pub fn run(command: Command, edit db: Database, edit visitors: Visitors) -> Text
 
 fn find(db: Database, id: Id) -> Listing {
   db.store.index.get(id) else fail Refused { reason: "there's no listing {id}" }
+}
+
+fn moment_of(when: When) -> Moment {
+  match when {
+    :now => Clock.now()
+    :at(moment) => moment
+  }
 }
 
 fn set_clock(edit db: Database, moment: Moment) {

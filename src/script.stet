@@ -23,13 +23,15 @@ pub type Command =
   | changes(visitor: Name)
   | refresh(visitor: Name, terms: Terms)
   | wait(Duration)
-  | set_clock(Moment)
-  | read_system_clock
-  | reset_clock(Moment?)  // With none, it's reset to the system's time.
+  | set_clock(When)
+  | reset_clock(When)
   | cleanup
   | status
 
 pub type Direction = next | previous
+
+// `now` is the system's time, which isn't read until the command runs.
+pub type When = now | at(Moment)
 
 pub data Search {
   filter: Filter = Filter { ignores_case: true },
@@ -86,10 +88,8 @@ pub fn parse(line: [u8]) -> Line {
     (:changes, [visitor]) => :changes(parse_visitor(visitor))
     (:refresh, [visitor, ..]) => :refresh(parse_visitor(visitor), parse_refresh(words[2..]))
     (:wait, [duration]) => :wait(parse_duration(duration))
-    (:clock, ["now"]) => :read_system_clock
-    (:clock, [moment]) => :set_clock(parse_moment(moment))
-    (:clock, ["reset", "now"]) => :reset_clock(none)
-    (:clock, ["reset", moment]) => :reset_clock(parse_moment(moment))
+    (:clock, [when]) => :set_clock(parse_when(when))
+    (:clock, ["reset", when]) => :reset_clock(parse_when(when))
     (:cleanup, []) => :cleanup
     (:status, []) => :status
     (:commit, []) => return :commit
@@ -166,8 +166,9 @@ fn parse_date(word: Str) -> Date {
   Date.parse(word) else fail expected("a date such as 2027-03-01", word)
 }
 
-fn parse_moment(word: Str) -> Moment {
-  time.parse(word) else fail expected("a time such as 2027-03-01T19:30:00Z", word)
+fn parse_when(word: Str) -> When {
+  if word == "now" { return :now }
+  :at(time.parse(word) else fail expected("a time such as 2027-03-01T19:30:00Z", word))
 }
 
 fn parse_duration(word: Str) -> Duration {
