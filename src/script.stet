@@ -116,9 +116,7 @@ fn parse_search(options: [Text]) -> Search {
       "artist" => search.filter.artist = parse_name(value)
       "from" => search.filter.from = parse_date(value)
       "to" => search.filter.to = parse_date(value)
-      "fresh" => search.terms.max_age = parse_duration(value)
-      "ttl" => search.terms.lifetime = parse_lifetime(value)
-      else => fail expected("size, city, artist, from, to, fresh or ttl", name)
+      else => set_term(edit search.terms, name, value, "size, city, artist, from, to, fresh or ttl")
     }
   })
 
@@ -127,15 +125,17 @@ fn parse_search(options: [Text]) -> Search {
 
 fn parse_refresh(options: [Text]) -> Terms {
   var terms = Terms { max_age: 0s }
-  each_option(options, (name, value) => {
-    match name {
-      "fresh" => terms.max_age = parse_duration(value)
-      "ttl" => terms.lifetime = parse_lifetime(value)
-      else => fail expected("fresh or ttl", name)
-    }
-  })
-
+  each_option(options, (name, value) => set_term(edit terms, name, value, "fresh or ttl"))
   terms
+}
+
+// Sets `fresh` or `ttl`. Any other name is a mistake, whose message lists the command's options.
+fn set_term(edit terms: Terms, name: Str, value: Str, all_options: Str) {
+  match name {
+    "fresh" => terms.max_age = parse_duration(value)
+    "ttl" => terms.lifetime = parse_lifetime(value)
+    else => fail expected(all_options, name)
+  }
 }
 
 fn expected(what: Str, found: Str) -> Mistake {
