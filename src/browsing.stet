@@ -35,9 +35,9 @@ pub fn View.place(self) -> Place {
   }
 }
 
-pub table Refusal | message: Str {
-  expired         | "the token has expired"
-  invalid         | "the token isn't one that this store gave out"
+pub table BadToken | message: Str {
+  expired          | "the token has expired"
+  invalid          | "the token isn't one that this store gave out"
 }
 
 // Whether the store has promised to keep this ticket's snapshot for the ticket's whole life.
@@ -74,13 +74,13 @@ spec fn Ticket.has_just_the_ways_on(self, shown: View, source: Index) -> Bool {
 
 // Fails if the ticket's session has ended.
 pub fn check(store: Store, ticket: Ticket) {
-  if store.now >= ticket.expires { fail Refusal.expired }
-  if not is_backed(ticket, store) { fail Refusal.invalid }
+  if store.now >= ticket.expires { fail BadToken.expired }
+  if not is_backed(ticket, store) { fail BadToken.invalid }
 }
 
 pub fn view(store: Store, ticket: Ticket) -> View {
   claim if store.now >= ticket.expires {
-    fails Refusal.expired
+    fails BadToken.expired
   } else {
     succeeds == is_backed(ticket, store)
   }

@@ -2,7 +2,7 @@
 import clock { random_id }
 import shlex
 import time
-import ./browsing { Place, Refusal, Ticket }
+import ./browsing { BadToken, Place, Ticket }
 import ./database { Database }
 import ./index { Difference }
 import ./listing { Id, Listing, Name }
@@ -100,6 +100,8 @@ pub fn run(command: Command, edit db: Database, edit visitors: Visitors) -> Text
     :reset_clock(when) => return reset_clock(edit db, moment_of(when))
     :cleanup => return report_removals(edit db, (edit cleaned) => cleaned.clean_up())
     :status => return status(db.store)
+  } catch BadToken(problem) {
+    fail Refused { reason: problem.message }
   }
 
   ""
@@ -192,18 +194,18 @@ fn Visitors.live_page(self, name: Name, db: Database) -> LatestPage {
   }
 
   page = @pages.get(name) else fail Refused { reason: "{name} has no page" }
-  if page.secret != db.secret() { fail Refused { reason: Refusal.invalid.message } }
-  browsing.check(db.store, page.ticket) catch refusal { fail Refused { reason: refusal.message } }
+  if page.secret != db.secret() { fail BadToken.invalid }
+  browsing.check(db.store, page.ticket)
   page
 }
 
 fn Visitors.follow(edit self, name: Name, text: Str, db: Database) -> Text {
-  ticket = token.read(text, db.secret()) catch refusal { fail Refused { reason: refusal.message } }
+  ticket = token.read(text, db.secret())
   @show(name, ticket, db)
 }
 
 fn Visitors.show(edit self, name: Name, ticket: Ticket, db: Database) -> Text {
-  view = browsing.view(db.store, ticket) catch refusal { fail Refused { reason: refusal.message } }
+  view = browsing.view(db.store, ticket)
   var answer = "{shlex.quote(name)}: {snapshot_line(ticket.snapshot, ticket.expires, db.store.now)}"
   for listing in view.listings { answer.add("  {listing_line(listing)}") }
   previous = view.previous.map(offered => token.write(offered, db.secret()))

@@ -2,7 +2,7 @@
 import bytes
 import codec
 import sha256
-import ./browsing { Refusal, Ticket }
+import ./browsing { BadToken, Ticket }
 
 pub type Secret = List<u8> where it.size == 32
 
@@ -33,9 +33,9 @@ pub fn read(token: Str, secret: Secret) -> Ticket {
     }
   }
 
-  signed = codec.from_base64_exact(token, codec.base64_url_safe) else fail Refusal.invalid
-  given = signed.slice(0, signature_size) else fail Refusal.invalid
+  signed = codec.from_base64_exact(token, codec.base64_url_safe) else fail BadToken.invalid
+  given = signed.slice(0, signature_size) else fail BadToken.invalid
   body = signed[signature_size..]
-  if not sha256.constant_time_eq(given, signature(secret, body)) { fail Refusal.invalid }
-  bytes.try_decode<Ticket>(body) else fail Refusal.invalid
+  if not sha256.constant_time_eq(given, signature(secret, body)) { fail BadToken.invalid }
+  bytes.try_decode<Ticket>(body) else fail BadToken.invalid
 }
