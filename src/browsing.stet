@@ -26,19 +26,8 @@ pub data View { listings: List<Listing>, previous: Ticket?, next: Ticket? }
 // Where a refresh goes on from.
 pub type Place = Cursor where it is :start | :at_or_after(_)
 
-// A visitor who's on the first page stays on it.
-pub fn View.place(self) -> Place {
-  if @previous is not none and @listings.first() is some(first) {
-    :at_or_after(first.position())
-  } else {
-    :start
-  }
-}
-
-pub table BadToken | message: Str {
-  expired          | "the token has expired"
-  invalid          | "the token isn't one that this store gave out"
-}
+// Why a token gets no page.
+pub type BadToken = expired | invalid
 
 // Whether the store has promised to keep this ticket's snapshot for the ticket's whole life.
 pub fn is_backed(ticket: Ticket, store: Store) -> Bool {

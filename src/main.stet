@@ -5,6 +5,7 @@
 import cli
 import io
 import system
+import ./answers
 import ./database { Database }
 import ./journal { Damaged, Missing }
 import ./runner { Visitors }
@@ -92,16 +93,16 @@ fn run_and_commit(
   claim db.store.preserves(old db.store) or any line in old commands { line.1 is :reset_clock(_) }
   claim runner.run.calls.size == (old commands).size
 
-  var answers = ""
+  var output = ""
   for (line_number, command) in take commands {
     invariant if (old db).is_savable() { db.is_savable() }
 
     answer = runner.run(command, edit db, edit visitors) catch refused {
       is_all_done = false
-      "line {line_number} refused: {refused.reason}\n"
+      answers.refusal(line_number, refused)
     }
 
-    answers.add(answer)
+    output.add(answer)
   }
 
   db.commit() catch e {
@@ -111,7 +112,7 @@ fn run_and_commit(
     })
   }
 
-  answers
+  output
 }
 
 // Returns the store if it stays open for the next batch.
@@ -129,16 +130,16 @@ fn run_batch(
   // A slow reader holds up no other run, unless the script has kept the store by a `commit`.
   claim before io.write_stdout(_) { (old batch).ending is :commit or Database.close called }
 
-  var answers = run_and_commit(take batch.commands, edit db, edit visitors, edit is_all_done)
+  var output = run_and_commit(take batch.commands, edit db, edit visitors, edit is_all_done)
   kept: Database? = if batch.ending is :commit {
-    answers.add("committed\n")
+    output.add("committed\n")
     db
   } else {
     db.close()
     none
   }
 
-  io.write_stdout(answers) catch e {
+  io.write_stdout(output) catch e {
     fail Failure.lost_output("the last batch was saved, but its answers were lost: {e}")
   }
 

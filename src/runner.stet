@@ -1,26 +1,42 @@
-// Carries out a script's commands, and words their answers.
+// Carries out a script's commands.
 import clock { random_id }
-import shlex
-import time
+import ./answers { Refused }
 import ./browsing { BadToken, Place, Ticket }
 import ./database { Database }
-import ./index { Difference }
+import ./index { Cursor, Difference }
 import ./listing { Id, Listing, Name }
 import ./script { Command, Direction, Search, When }
 import ./snapshots { Terms }
 import ./store { last_moment }
 import ./token { Secret }
 
-// A command that can't be carried out. It has changed nothing.
-pub data Refused { reason: Text }
-
 // What's remembered of a page that a visitor was shown.
 type LatestPage {
   ticket: Ticket,
   secret: Secret,  // Its store's, since a restart may find another store in the folder.
-  place: Place,
-  previous: Text?,
-  next: Text?,
+
+  // The pages on either side have the same ticket, but for its cursor.
+  previous: Cursor?,
+  next: Cursor?,
+}
+
+fn LatestPage.ticket_toward(self, direction: Direction) -> Ticket? {
+  cursor = match direction {
+    :previous => @previous
+    :next => @next
+  }
+
+  Ticket { ..@ticket, cursor: try cursor }
+}
+
+// Its first listing's position, except that a visitor who's on the first page stays on it.
+fn LatestPage.place(self) -> Place {
+  if @previous is some(:before(first)) { :at_or_after(first) } else { :start }
+}
+
+// A page from another store is refused, just as its tokens would be.
+fn LatestPage.check_is_from(self, db: Database) {
+  if @secret != db.secret() { fail BadToken.invalid }
 }
 
 // Each named visitor's latest page. These belong to the script, and not to the store.
@@ -88,28 +104,26 @@ pub fn run(command: Command, edit db: Database, edit visitors: Visitors) -> Text
     :put(listing) => db.apply(:put(listing))
     :move(id, date) => db.apply(:put(Listing { ..find(db, id), date }))
     :delete(id) => db.apply(:delete(find(db, id).id))
-    :get(id) => return listing_line(find(db, id))
+    :get(id) => return answers.listing_line(find(db, id))
     :browse(name, search) => return visitors.show(name, start_session(edit db, search), db)
-    :turn(name, direction) => return visitors.follow(name, visitors.token(name, direction), db)
-    :resume(name, text) => return visitors.follow(name, text, db)
-    :bookmark(name) => return bookmark_line(visitors.live_page(name, db))
+    :turn(name, direction) => return visitors.turn(name, direction, db)
+    :resume(name, text) => return visitors.resume(name, text, db)
+    :bookmark(name) => return visitors.bookmark(name, db)
     :changes(name) => return visitors.changes(name, db)
     :refresh(name, terms) => return visitors.refresh(name, terms, edit db)
     :wait(duration) => set_clock(edit db, db.store.now + duration)
     :set_clock(when) => set_clock(edit db, moment_of(when))
     :reset_clock(when) => return reset_clock(edit db, moment_of(when))
     :cleanup => return report_removals(edit db, (edit cleaned) => cleaned.clean_up())
-    :status => return status(db.store)
+    :status => return answers.status(db.store)
   } catch BadToken(problem) {
-    fail Refused { reason: problem.message }
+    fail Refused.bad_token(problem)
   }
 
   ""
 }
 
-fn find(db: Database, id: Id) -> Listing {
-  db.store.index.get(id) else fail Refused { reason: "there's no listing {id}" }
-}
+fn find(db: Database, id: Id) -> Listing { db.store.index.get(id) else fail Refused.no_listing(id) }
 
 fn moment_of(when: When) -> Moment {
   match when {
@@ -119,9 +133,7 @@ fn moment_of(when: When) -> Moment {
 }
 
 fn set_clock(edit db: Database, moment: Moment) {
-  if moment < db.store.now {
-    fail Refused { reason: "the clock can't go back from {db.store.now}" }
-  }
+  if moment < db.store.now { fail Refused.clock_going_back(from: db.store.now) }
 
   check_year(moment)
   db.apply(:set_clock(moment))
@@ -133,10 +145,8 @@ fn reset_clock(edit db: Database, moment: Moment) -> Text {
 }
 
 fn check_year(moment: Moment) {
-  if moment < Moment.epoch() { fail Refused { reason: "the clock can't be before 1970" } }
-  if moment > last_moment {
-    fail Refused { reason: "the clock can't pass the year 9999" }
-  }
+  if moment < Moment.epoch() { fail Refused.clock_too_early }
+  if moment > last_moment { fail Refused.clock_too_late }
 }
 
 fn start_session(edit db: Database, search: Search) -> Ticket {
@@ -158,9 +168,7 @@ fn start_session(edit db: Database, search: Search) -> Ticket {
   claim db.store.preserves(old db.store) and db.store.now == old db.store.now
 
   expires = db.store.now + search.terms.lifetime
-  if expires > last_moment {
-    fail Refused { reason: "a token can't outlast the year 9999" }
-  }
+  if expires > last_moment { fail Refused.lifetime_too_long }
 
   snapshot = db.store.snapshot_for(search.terms, random_id(Int.max_value()))
   db.apply(:keep(snapshot))
@@ -173,13 +181,11 @@ fn start_session(edit db: Database, search: Search) -> Ticket {
   }
 }
 
-fn Visitors.token(self, name: Name, direction: Direction) -> Text {
-  text = match direction {
-    :previous => @pages.get(name)?.previous
-    :next => @pages.get(name)?.next
-  }
-
-  text else fail Refused { reason: "{name} has no {direction.name} page" }
+fn Visitors.turn(edit self, name: Name, direction: Direction, db: Database) -> Text {
+  page = @pages.get(name) else fail Refused.cannot_turn(name, direction)
+  ticket = page.ticket_toward(direction) else fail Refused.cannot_turn(name, direction)
+  page.check_is_from(db)
+  @show(name, ticket, db)
 }
 
 // Returns a visitor's latest page, or refuses it just as its tokens would be.
@@ -193,32 +199,44 @@ fn Visitors.live_page(self, name: Name, db: Database) -> LatestPage {
     fails
   }
 
-  page = @pages.get(name) else fail Refused { reason: "{name} has no page" }
-  if page.secret != db.secret() { fail BadToken.invalid }
+  page = @pages.get(name) else fail Refused.no_page(name)
+  page.check_is_from(db)
   browsing.check(db.store, page.ticket)
   page
 }
 
-fn Visitors.follow(edit self, name: Name, text: Str, db: Database) -> Text {
+fn Visitors.resume(edit self, name: Name, text: Str, db: Database) -> Text {
   ticket = token.read(text, db.secret())
   @show(name, ticket, db)
 }
 
 fn Visitors.show(edit self, name: Name, ticket: Ticket, db: Database) -> Text {
+  // `prev` and `next` follow the very tickets that were printed as tokens.
+  claim if succeeds {
+    shown = browsing.view(db.store, ticket)
+    @pages.get(name) is some(latest)
+      and latest.ticket_toward(:previous) == shown.previous
+      and latest.ticket_toward(:next) == shown.next
+  }
+
   view = browsing.view(db.store, ticket)
-  var answer = "{shlex.quote(name)}: {snapshot_line(ticket.snapshot, ticket.expires, db.store.now)}"
-  for listing in view.listings { answer.add("  {listing_line(listing)}") }
-  previous = view.previous.map(offered => token.write(offered, db.secret()))
-  next = view.next.map(offered => token.write(offered, db.secret()))
-  if previous is some(text) { answer.add("  prev {text}\n") }
-  if next is some(text) { answer.add("  next {text}\n") }
-  @pages[name] = LatestPage { ticket, secret: db.secret(), place: view.place(), previous, next }
-  answer
+  @pages[name] = LatestPage {
+    ticket,
+    secret: db.secret(),
+    previous: view.previous?.cursor,
+    next: view.next?.cursor,
+  }
+
+  answers.page(name, ticket, view, db.store.now, db.secret())
+}
+
+fn Visitors.bookmark(self, name: Name, db: Database) -> Text {
+  answers.bookmark(@live_page(name, db).ticket, db.secret())
 }
 
 fn Visitors.changes(self, name: Name, db: Database) -> Text {
   // What's reported is the visitor's own search, from their snapshot to the current listings.
-  claim before report_differences(_, lines, _, since) {
+  claim before answers.report(_, lines, _, since) {
     @pages.get(name)?.ticket is some(held)
       and since == held.snapshot
       and lines == db.store.index.differences(held.snapshot, db.store.index.revision, held.filter)
@@ -226,7 +244,7 @@ fn Visitors.changes(self, name: Name, db: Database) -> Text {
 
   ticket = @live_page(name, db).ticket
   found = db.store.index.differences(ticket.snapshot, db.store.index.revision, ticket.filter)
-  report_differences(name, found, "change", ticket.snapshot)
+  answers.report(name, found, "change", ticket.snapshot)
 }
 
 fn Visitors.refresh(edit self, name: Name, terms: Terms, edit db: Database) -> Text {
@@ -243,7 +261,7 @@ fn Visitors.refresh(edit self, name: Name, terms: Terms, edit db: Database) -> T
 
   page = @live_page(name, db)
   (ticket, missed) = catch_up(edit db, page, terms)
-  report = report_differences(name, missed, "earlier change", page.ticket.snapshot)
+  report = answers.report(name, missed, "earlier change", page.ticket.snapshot)
   report + @show(name, ticket, db)
 }
 
@@ -257,7 +275,7 @@ fn catch_up(edit db: Database, page: LatestPage, terms: Terms) -> (Ticket, List<
     browsing.is_backed(started, db.store)
       and started.filter == page.ticket.filter
       and started.size == page.ticket.size
-      and started.cursor == page.place
+      and started.cursor == page.place()
       and started.expires == db.store.now + terms.lifetime
       and db.store.snapshots.get(started.snapshot)
         == (old db).store.snapshot_for(terms, started.stamp)
@@ -269,7 +287,7 @@ fn catch_up(edit db: Database, page: LatestPage, terms: Terms) -> (Ticket, List<
       result.1.has(line)
         == (db.store.index.differs_by(
           line, page.ticket.snapshot, result.0.snapshot, page.ticket.filter,
-        ) and line.is_behind(page.place))
+        ) and line.is_behind(page.place()))
     }
   }
 
@@ -285,8 +303,8 @@ fn catch_up(edit db: Database, page: LatestPage, terms: Terms) -> (Ticket, List<
   }
 
   search = Search { filter: page.ticket.filter, size: page.ticket.size, terms }
-  ticket = Ticket { ..start_session(edit db, search), cursor: page.place }
-  :at_or_after(place) = page.place else return (ticket, [])
+  ticket = Ticket { ..start_session(edit db, search), cursor: page.place() }
+  :at_or_after(place) = page.place() else return (ticket, [])
   var missed = db.store.index.differences(page.ticket.snapshot, ticket.snapshot, ticket.filter)
   prove every listing: Listing {
     db.store.index.shows(page.ticket.snapshot, listing)
@@ -300,52 +318,12 @@ fn catch_up(edit db: Database, page: LatestPage, terms: Terms) -> (Ticket, List<
   (ticket, missed)
 }
 
-fn report_differences(name: Name, differences: [Difference], noun: Str, since: Int) -> Text {
-  count = differences.size.with_noun(noun, "{noun}s")
-  var answer = "{shlex.quote(name)}: {count} since snapshot {since}\n"
-  for difference in differences {
-    answer.add(match difference {
-      :added(now) => "  added {listing_line(now)}"
-      :removed(was) => "  removed {listing_line(was)}"
-      :changed(now, was) => "  changed {now.id} {details(now)} was {details(was)}\n"
-    })
-  }
-
-  answer
-}
-
-fn bookmark_line(page: LatestPage) -> Text { "bookmark {token.write(page.ticket, page.secret)}\n" }
-
-// These are the operands that `put` takes.
-fn listing_line(listing: Listing) -> Text {
-  "{listing.id} {listing.date} {shlex.quote(listing.city)} {shlex.quote(listing.artist)}\n"
-}
-
-fn details(listing: Listing) -> Text {
-  "{listing.date} {shlex.quote(listing.city)} {shlex.quote(listing.artist)}"
-}
-
-fn snapshot_line(number: Int, expires: Moment, now: Moment) -> Text {
-  if now >= expires { return "snapshot {number}, expired\n" }
-  "snapshot {number}, expires in {time.format_duration(expires - now)}\n"
-}
-
 fn report_removals(edit db: Database, remove: fn(edit Database)) -> Text {
   had_versions = db.store.index.version_count()
   had_snapshots = db.store.snapshots.size
   remove(edit db)
-  versions = (had_versions - db.store.index.version_count()).with_noun("version", "versions")
-  snapshots = (had_snapshots - db.store.snapshots.size).with_noun("snapshot", "snapshots")
-  "removed {versions} and {snapshots}\n"
-}
-
-fn status(state: store.Store) -> Text {
-  listings = state.index.listing_count().with_noun("listing", "listings")
-  versions = state.index.version_count().with_noun("version", "versions")
-  var answer = "{listings} in {versions} at {state.now}\n"
-  for (number, snapshot) in state.snapshots.pairs() {
-    answer.add("  {snapshot_line(number, snapshot.expires, state.now)}")
-  }
-
-  answer
+  answers.removals(
+    had_versions - db.store.index.version_count(),
+    had_snapshots - db.store.snapshots.size,
+  )
 }
