@@ -23,9 +23,6 @@ pub Ticket is Bytes { is_saved = true }
 // A page, and tickets for the pages on either side of it, if there are any.
 pub data View { listings: List<Listing>, previous: Ticket?, next: Ticket? }
 
-// Where a refresh goes on from.
-pub type Place = Cursor where it is :start | :at_or_after(_)
-
 // Why a token gets no page.
 pub type BadToken = expired | invalid
 

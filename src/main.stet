@@ -8,8 +8,9 @@ import system
 import ./answers
 import ./database { Database }
 import ./journal { Damaged, Missing }
-import ./runner { Visitors }
+import ./runner
 import ./script { Command }
+import ./sessions { Visitors }
 
 // Runs a script of edits and browsing sessions on the store in the folder STORE, which is made if
 // it's missing. With no SCRIPT, it reads standard input. The commands, one on each line, are:
