@@ -4,6 +4,7 @@ part proofs/database
 
 import bytes
 import ./contents { Log, encoded, replayed }
+import ./held_folder { HeldFolder }
 import ./journal { Damaged, Journal }
 import ./listing { Listing }
 import ./store { Change, Store }
@@ -36,7 +37,7 @@ pub spec fn Database.lists(self, listing: Listing) -> Bool {
   @store.index.shows(@store.index.revision, listing)
 }
 
-pub fn Database.open(folder: Path, may_create: Bool = true, wait: Duration = forever) -> Database {
+pub fn Database.open(take held: HeldFolder) -> Database {
   // A restart gives the store that was last committed, or a new one if none has been.
   claim every earlier: Store {
     if succeeds and earlier.is_saved_as(result.saved()) {
@@ -44,7 +45,7 @@ pub fn Database.open(folder: Path, may_create: Bool = true, wait: Duration = for
     }
   }
 
-  (opened, saved) = Journal.open(folder, may_create, wait)
+  (opened, saved) = Journal.open(held)
   Database { store: replay(saved), journal: opened }
 }
 

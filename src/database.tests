@@ -1,12 +1,12 @@
 import io
 import system { FakeDisk }
-import ./samples { concert }
+import ./samples { concert, store_folder }
 import ./snapshots
 
 with Fs, Disk, FileInfo, FileControl = FakeDisk.new()
 
 fn with_database(work: fn(edit Database)) {
-  var database = Database.open("db")
+  var database = Database.open(store_folder("db"))
   work(edit database)
   database.commit()
 }
@@ -18,13 +18,13 @@ fn visit(edit database: Database) {
 fn is_on_disk(text: Str) -> Bool { Fs.files.any((_, contents) => contents.contains(text)) }
 
 test "only what was committed is there after a restart" {
-  var database = Database.open("db")
+  var database = Database.open(store_folder("db"))
   database.apply(:put(concert(1, 10)))
   database.commit()
   database.apply(:put(concert(2, 10)))
   _ = take database
 
-  reopened = Database.open("db")
+  reopened = Database.open(store_folder("db"))
   expect reopened.store.index.get(1) == concert(1, 10) and reopened.store.index.get(2) is none
 }
 
@@ -79,7 +79,7 @@ fn cleans_up_after(added_bytes: Size) -> Bool {
     database.apply(:put(Listing { ..concert(id, 10), artist: "x".repeat(added_bytes) }))
   })
 
-  Database.open("db").store.snapshots.is_empty()
+  Database.open(store_folder("db")).store.snapshots.is_empty()
 }
 
 test "cleanup runs unasked once the log is past 64 KiB, and past twice its last size" {
@@ -90,7 +90,7 @@ test "cleanup runs unasked once the log is past 64 KiB, and past twice its last 
 }
 
 test "after a cleanup has been saved, a commit only adds to the log" {
-  var database = Database.open("db")
+  var database = Database.open(store_folder("db"))
   database.clean_up()
   database.commit()
   rewritten = io.read("db/log.b")

@@ -4,14 +4,11 @@
 // count, and what their checksum is. A write goes where the head doesn't look, is synced, and then
 // takes effect by saving a new head. So what a crash leaves is never read, and a mismatch with the
 // head is always damage.
-//
-// The files are only reached through the folder that was locked, and never by its path, which may
-// come to lead to another store.
 import bytes { Bytes }
 import crc
 import file_details { metadata_of }
 import io
-import unix
+import ./held_folder { HeldFolder, Missing }
 import ./token { Secret }
 
 // A new file is written under this name, and then renamed into its place, which syncs it first.
@@ -36,16 +33,10 @@ data Head {
 Head is Bytes { is_saved = true }
 
 pub data Damaged { reason: Text }
-pub data Missing {}
 
-// While this exists, other runs wait for the folder.
 pub type Journal {
-  path: Path,
-  folder: io.Folder,
-  identity: unix.Metadata,  // The folder's. No other can get it while this one is open.
-  location: Text?,          // Where the folder was when it was opened, if `path` doesn't say.
+  held: HeldFolder,
   head: Head,
-  lock: io.Lock,
   pub readonly contents: ProofOnly<List<u8>>,  // The bytes that count. Only proofs keep these.
 }
   claim @head.describes(@contents)
@@ -55,67 +46,27 @@ spec fn Head.describes(self, contents: [u8]) -> Bool {
   @size == contents.size and @checksum == crc.crc32c_of(0, contents)
 }
 
-// Returns the journal and its bytes. If there's none, it makes an empty one if it may, and
-// otherwise fails with Missing. It fails with :busy if another run has the folder for all of
-// `wait`.
-pub fn Journal.open(
-  path: Path,
-  may_create: Bool = true,
-  wait: Duration = forever,
-) -> (Journal, List<u8>) {
+// Returns the journal and its bytes. It holds the folder until it's dropped.
+pub fn Journal.open(take held: HeldFolder) -> (Journal, List<u8>) {
   claim if succeeds { result.0.contents == result.1 }
 
-  if may_create { io.make_folders(path) }
-  (folder, lock) = lock_folder(path, wait) catch io.Error { reason: :missing | :not_folder, .. } {
+  if not held.folder.exists("head") {
+    if has_log(held.folder) { fail Damaged { reason: "head is missing" } }
     fail Missing {}
   }
 
-  (identity, location) = (metadata_of(folder), location_of(path))
-
-  // A run that was killed may have saved a head that isn't durable yet, and this one relies on it.
-  folder.sync()
-
-  // It relies on the folder's name too, if that wasn't synced by `make_folders`.
-  if not may_create { io.sync_parent(path) }
-
-  head = if folder.exists("head") {
-    read_head(folder)
-  } else if Side.all.any(side => folder.exists(side.log_name())) {
-    fail Damaged { reason: "head is missing" }
-  } else if may_create {
-    create(folder)
-  } else {
-    fail Missing {}
-  }
-
-  contents = read_log(folder, head)
-  (
-    Journal { path, folder, identity, location, head, lock, contents: proof_only(contents) },
-    contents,
-  )
+  head = read_head(held.folder)
+  contents = read_log(held.folder, head)
+  (Journal { held, head, contents: proof_only(contents) }, contents)
 }
 
-// This waits by the path, and not on an open folder, so that it moves on to a replacement at once.
-fn lock_folder(path: Path, wait: Duration) -> (io.Folder, io.Lock) {
-  loop {
-    lock = io.lock("{path}/", wait)
-    folder = io.Folder.open_to_edit(path)
-    if metadata_of(folder).is_same_file(metadata_of(lock.file)) { return (folder, lock) }
-  }
+// Makes an empty journal, with a new secret, unless the folder has any part of one.
+pub fn create_if_missing(held: HeldFolder) {
+  if held.folder.exists("head") or has_log(held.folder) { return }
+  save_head(held.folder, Head { secret: Random.bytes(32) })
 }
 
-// A path such as `.` has no name in it, and follows its folder when that's moved. For such a path,
-// this returns where the folder is now.
-fn location_of(path: Path) -> Text? {
-  if path.name() is not none { return none }
-  io.real_path(path) catch io.Error { reason: :missing, .. } { return none }
-}
-
-fn create(folder: io.Folder) -> Head {
-  head = Head { secret: Random.bytes(32) }
-  save_head(folder, head)
-  head
-}
+fn has_log(folder: io.Folder) -> Bool { Side.all.any(side => folder.exists(side.log_name())) }
 
 // Returns an empty file that only its owner can read.
 fn new_draft(folder: io.Folder) -> io.File {
@@ -187,23 +138,18 @@ pub fn Journal.replace(edit self, contents: [u8]) {
   @write_after(empty, proof_only([]), contents)
 }
 
-fn Journal.is_in_place(self) -> Bool {
-  found = file_details.metadata(@path, follow: true) else return false
-  found.is_same_file(@identity) and location_of(@path) == @location
-}
-
 // The lock only keeps out other runs, and not someone who restores a backup or removes a file.
 pub fn Journal.check_files(self) {
-  if not @is_in_place() {
+  if not @held.is_in_place() {
     fail Damaged { reason: "the store was changed: its folder was replaced, moved or removed" }
   }
 
-  if not @folder.exists("head") or read_head(@folder) != @head {
+  if not @held.folder.exists("head") or read_head(@held.folder) != @head {
     fail Damaged { reason: "head was changed during this run" }
   }
 
   name = @head.side.log_name()
-  log_size = @folder.stat(name)?.size else 0
+  log_size = @held.folder.stat(name)?.size else 0
   if log_size < @head.size {
     fail Damaged { reason: "{name} was removed or cut short during this run" }
   }
@@ -229,18 +175,18 @@ fn Journal.write_after(edit self, take head: Head, take kept: ProofOnly<List<u8>
   claim if succeeds { save_head returned _ }
 
   @check_files()
-  log = open_own_log(@folder, head)
+  log = open_own_log(@held.folder, head)
   log.resize(head.size)  // A crash may have left more.
   log.add(more)
   log.sync()
 
   head.size += more.size
   head.checksum = crc.crc32c(head.checksum, more)
-  save_head(@folder, head)
+  save_head(@held.folder, head)
   @head = head
   @contents = proof_only(kept + more)
 
   // This is the log that was just replaced, or one that a crash left behind.
   unused = @head.side.other().log_name()
-  if @folder.exists(unused) { @folder.remove(unused) }
+  if @held.folder.exists(unused) { @held.folder.remove(unused) }
 }

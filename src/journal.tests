@@ -1,21 +1,24 @@
 import system { FakeDisk }
+import ./samples { store_folder }
 
 with Fs, Disk, FileInfo, FileControl = FakeDisk.new()
 
+fn open(path: Path) -> (Journal, List<u8>) { Journal.open(store_folder(path)) }
+
 fn append(text: Str) {
-  var journal = Journal.open("db").0
+  var journal = open("db").0
   journal.append(text)
 }
 
 fn replace_with(text: Str) {
-  var journal = Journal.open("db").0
+  var journal = open("db").0
   journal.replace(text)
 }
 
-fn contents() -> Text { Journal.open("db").1.utf8_lossy() }
+fn contents() -> Text { open("db").1.utf8_lossy() }
 
 test "what's written is read back, with the same secret" {
-  secret = copy Journal.open("db").0.secret()
+  secret = copy open("db").0.secret()
   expect contents() == ""
   append("one ")
   append("two")
@@ -23,7 +26,7 @@ test "what's written is read back, with the same secret" {
 
   replace_with("three ")
   append("four")
-  expect contents() == "three four" and Journal.open("db").0.secret() == secret
+  expect contents() == "three four" and open("db").0.secret() == secret
   expect io.list_names("db") == ["head", "log.b"]
 }
 
@@ -87,7 +90,7 @@ type Mishap = removed | cut_short | restored | swapped
 test "a write is refused if the files have changed since they were opened, and leaves them" {
   append("one ")
   earlier = copy Fs.files
-  var journal = Journal.open("db").0
+  var journal = open("db").0
   journal.write_either_way("two")
 
   name = each("db/head", "db/log.{journal.head.side.name}")
@@ -101,7 +104,7 @@ test "a write is refused if the files have changed since they were opened, and l
     :restored => Fs.files = earlier
     :swapped => {
       // This one differs only in its key.
-      var other = Journal.open("other").0
+      var other = open("other").0
       other.append("one two")
       for file in ["head", "log.a"] { Fs.files["db/{file}"] = io.read("other/{file}") }
     }
@@ -120,7 +123,7 @@ fn files_in(folder: Path) -> List<(Text, List<u8>)> {
 
 test "no use of a journal changes a byte of any copy, or of its original" (uses: List<(u8, Use)>) {
   // Each journal stays open throughout. They're in the folders 0, 1 and so on.
-  var journals: List<Journal> = [Journal.open("0").0], expected: List<Text> = [""]
+  var journals: List<Journal> = [open("0").0], expected: List<Text> = [""]
   for turn, (choice, use) in uses {
     at = Int(choice) % journals.size
     before = List.filled_by(journals.size, index => files_in("./{index}"))
@@ -140,7 +143,7 @@ test "no use of a journal changes a byte of any copy, or of its original" (uses:
           file_details.make_hard_link("./{at}/{name}", "{made}/{name}")
         }
 
-        journals.push(Journal.open(made).0)
+        journals.push(open(made).0)
         expected.push(expected[at])
       }
       :crash => for name in [draft_name, journals[at].head.side.other().log_name()] {
@@ -154,5 +157,5 @@ test "no use of a journal changes a byte of any copy, or of its original" (uses:
   }
 
   _ = take journals
-  for index, text in expected { expect Journal.open("./{index}").1.utf8_lossy() == text }
+  for index, text in expected { expect open("./{index}").1.utf8_lossy() == text }
 }

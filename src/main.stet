@@ -7,7 +7,8 @@ import io
 import system
 import ./answers
 import ./database { Database }
-import ./journal { Damaged, Missing }
+import ./held_folder { HeldFolder, Missing }
+import ./journal { Damaged }
 import ./runner
 import ./script { Command }
 import ./sessions { Visitors }
@@ -31,7 +32,7 @@ Options is cli.Cli { store as "STORE", script as "SCRIPT" }
 
 // The claims on a batch and on a commit cover all that's printed or written, apart from the help.
 claim never uses Stdout except [run_batch, cli.read, cli.report]
-claim never uses files except [files.read, Database.open, Database.commit]
+claim never uses files except [files.read, open_or_create, reopen, Database.commit]
 
 // What ends a run early. Each holds the message for the user.
 type Failure = bad_script(Text) | bad_store(Text) | busy_store(Text) | lost_output(Text)
@@ -72,8 +73,16 @@ fn read_batch(edit input: io.Reader, edit line_number: Int, require_commit: Bool
   }
 }
 
+fn open_or_create(folder: Path, wait: Duration) -> Database {
+  held = HeldFolder.make(folder, wait)
+  journal.create_if_missing(held)
+  Database.open(held)
+}
+
+fn reopen(folder: Path) -> Database { Database.open(HeldFolder.find(folder)) }
+
 fn open_store(folder: Path, may_create: Bool, wait: Duration) -> Database {
-  Database.open(folder, may_create, wait) catch e {
+  (if may_create { open_or_create(folder, wait) } else { reopen(folder) }) catch e {
     fail match e {
       Missing(_) => Failure.bad_store("the store is missing")
       Damaged(damage) => :bad_store("the store is damaged: {damage.reason}")
@@ -156,7 +165,7 @@ fn run_script(folder: Path, file: Path?, require_commit: Bool) -> Bool {
 
   // A run that has used its store never makes another.
   claim before io.make_folders(_, _) { not run_batch called }
-  claim before journal.create(_) { not run_batch called }
+  claim before journal.create_if_missing(_) { not run_batch called }
 
   // A run only waits for the store once it has read a command, or a `commit` to answer.
   claim before io.lock(_, wait, _) {
