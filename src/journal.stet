@@ -34,6 +34,9 @@ Head is Bytes { is_saved = true }
 
 pub data Damaged { reason: Text }
 
+// The store isn't as this run left it, though it may be sound.
+pub data Changed { reason: Text }
+
 pub type Journal {
   held: HeldFolder,
   head: Head,
@@ -141,17 +144,17 @@ pub fn Journal.replace(edit self, contents: [u8]) {
 // The lock only keeps out other runs, and not someone who restores a backup or removes a file.
 pub fn Journal.check_files(self) {
   if not @held.is_in_place() {
-    fail Damaged { reason: "the store was changed: its folder was replaced, moved or removed" }
+    fail Changed { reason: "the store was changed: its folder was replaced, moved or removed" }
   }
 
   if not @held.folder.exists("head") or read_head(@held.folder) != @head {
-    fail Damaged { reason: "head was changed during this run" }
+    fail Changed { reason: "head was changed during this run" }
   }
 
   name = @head.side.log_name()
   log_size = @held.folder.stat(name)?.size else 0
   if log_size < @head.size {
-    fail Damaged { reason: "{name} was removed or cut short during this run" }
+    fail Changed { reason: "{name} was removed or cut short during this run" }
   }
 }
 

@@ -95,7 +95,8 @@ test "a write is refused if the files have changed since they were opened, and l
 
   name = each("db/head", "db/log.{journal.head.side.name}")
   var saved = io.read("./db/{name[3..]}")
-  match each(Mishap.all) {
+  mishap = each(Mishap.all)
+  match mishap {
     :removed => _ = Fs.files.swap_remove(name)
     :cut_short => {
       saved.truncate(each(0..saved.size))
@@ -111,7 +112,12 @@ test "a write is refused if the files have changed since they were opened, and l
   }
 
   changed = copy Fs.files
-  expect journal.write_either_way("three") fails Damaged { .. }
+  if mishap is :cut_short and name == "db/head" {
+    expect journal.write_either_way("three") fails Damaged { .. }
+  } else {
+    expect journal.write_either_way("three") fails Changed { .. }
+  }
+
   expect Fs.files == changed
 }
 

@@ -8,7 +8,7 @@ import system
 import ./answers
 import ./database { Database }
 import ./held_folder { HeldFolder, Missing }
-import ./journal { Damaged }
+import ./journal { Changed, Damaged }
 import ./runner
 import ./script { Command }
 import ./sessions { Visitors }
@@ -117,6 +117,7 @@ fn run_and_commit(
 
   db.commit() catch e {
     fail Failure.bad_store(match e {
+      Changed(change) => "the last batch wasn't saved: {change.reason}"
       Damaged(damage) => "the last batch wasn't saved: {damage.reason}"
       io.Error(cause) => "the last batch may not have been saved: {cause}"
     })
