@@ -133,9 +133,8 @@ pub fn Database.commit(edit self) {
   claim every listing: Listing { @lists(listing) == (old self).lists(listing) }
 
   if @unsaved.is_empty() and not @must_rewrite { return @journal.check_files() }
-  if @journal.size() + @unsaved.size > max(2 * @journal.first_size(), small_journal_bytes) {
-    @clean_up()
-  }
+  size_limit = max(2 * @journal.size_at_last_rewrite(), small_journal_bytes)
+  if @journal.size() + @unsaved.size > size_limit { @clean_up() }
 
   if @must_rewrite { @journal.replace(@store.history()) } else { @journal.append(@unsaved) }
 

@@ -27,10 +27,13 @@ data Head {
   side: Side = :a,
   size: Size = 0,
   checksum: u32 = 0,
-  first_size: Size = 0,  // The log's size when it was last replaced.
+  size_at_last_rewrite: Size = 0,
 }
 
-Head is Bytes { is_saved = true }
+Head is Bytes {
+  is_saved = true
+  size_at_last_rewrite as "first_size"  // That's its name in the stores that exist.
+}
 
 pub data Damaged { reason: Text }
 
@@ -124,7 +127,7 @@ fn open_own_log(folder: io.Folder, head: Head) -> io.File {
 pub fn Journal.secret(self) -> read Secret { @head.secret }
 
 pub fn Journal.size(self) -> Size { @head.size }
-pub fn Journal.first_size(self) -> Size { @head.first_size }
+pub fn Journal.size_at_last_rewrite(self) -> Size { @head.size_at_last_rewrite }
 
 // After this or `replace` fails, the write may or may not count, so the journal must be opened
 // again.
@@ -137,7 +140,12 @@ pub fn Journal.append(edit self, more: [u8]) {
 pub fn Journal.replace(edit self, contents: [u8]) {
   claim if succeeds { @contents == contents }
 
-  empty = Head { secret: @head.secret, side: @head.side.other(), first_size: contents.size }
+  empty = Head {
+    secret: @head.secret,
+    side: @head.side.other(),
+    size_at_last_rewrite: contents.size,
+  }
+
   @write_after(empty, proof_only([]), contents)
 }
 
