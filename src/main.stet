@@ -30,12 +30,13 @@ data Options {
 
 Options is cli.Cli { store as "STORE", script as "SCRIPT" }
 
-// The claims on a batch and on a commit cover all that's printed or written, apart from the help.
+// The claims on a batch and on a commit cover all that's printed or written, apart from the help
+// and the opening of a store.
 claim never uses Stdout except [run_batch, cli.read, cli.report]
 claim never uses files except [files.read, open_or_create, reopen, Database.commit]
 
 // What ends a run early. Each holds the message for the user.
-type Failure = bad_script(Text) | bad_store(Text) | busy_store(Text) | lost_output(Text)
+type Failure = bad_script(Text) | bad_store(Text) | lost_output(Text)
 
 type Ending = commit | restart | end_of_script
 
@@ -44,6 +45,12 @@ type Batch { commands: List<(Int, Command)>, ending: Ending }
 
 // Whether there's nothing to run, and nothing to answer.
 fn Batch.is_idle(self) -> Bool { @commands.is_empty() and @ending is not :commit }
+
+// How a run stands with its store between two batches.
+type Hold =
+  | unused          // There's been no batch yet. Only the first may make the store.
+  | kept(Database)  // The last batch ended in `commit`, so other runs are still locked out.
+  | released        // Other runs may have their turn.
 
 fn read_batch(edit input: io.Reader, edit line_number: Int, require_commit: Bool) -> Batch {
   var commands = List<(Int, Command)>()
@@ -73,6 +80,28 @@ fn read_batch(edit input: io.Reader, edit line_number: Int, require_commit: Bool
   }
 }
 
+// Returns the store that this batch is to run on, or none if the batch needn't run.
+fn store_for(batch: Batch, take hold: Hold, folder: Path) -> Database? {
+  match take hold {
+    :unused if batch.is_idle() => {
+      // Even an empty script makes a missing store, unless another run is seeing to it.
+      open_or_create(folder, wait: 0s).close() catch io.Error { reason: :busy, .. } {}
+      none
+    }
+    :unused => open_or_create(folder, wait: forever)
+    :released => if batch.is_idle() { none } else { reopen(folder) }
+
+    // Even a lone `restart` is run, so that it checks the store before letting go of it.
+    :kept(db) => if batch.is_idle() and batch.ending is :end_of_script { none } else { db }
+  } catch e {
+    fail Failure.bad_store(match e {
+      Missing(_) => "the store is missing"
+      Damaged(damage) => "the store is damaged: {damage.reason}"
+      io.Error(cause) => "can't open the store: {cause}"
+    })
+  }
+}
+
 fn open_or_create(folder: Path, wait: Duration) -> Database {
   held = HeldFolder.make(folder, wait)
   journal.create_if_missing(held)
@@ -80,17 +109,6 @@ fn open_or_create(folder: Path, wait: Duration) -> Database {
 }
 
 fn reopen(folder: Path) -> Database { Database.open(HeldFolder.find(folder)) }
-
-fn open_store(folder: Path, may_create: Bool, wait: Duration) -> Database {
-  (if may_create { open_or_create(folder, wait) } else { reopen(folder) }) catch e {
-    fail match e {
-      Missing(_) => Failure.bad_store("the store is missing")
-      Damaged(damage) => :bad_store("the store is damaged: {damage.reason}")
-      io.Error(cause) if cause.reason is :busy => :busy_store("can't open the store: {cause}")
-      io.Error(cause) => :bad_store("can't open the store: {cause}")
-    }
-  }
-}
 
 // Returns the commands' answers. It clears `is_all_done` if one is refused.
 fn run_and_commit(
@@ -126,13 +144,13 @@ fn run_and_commit(
   output
 }
 
-// Returns the store if it stays open for the next batch.
+// Runs, saves and answers a batch. Only a `commit` keeps the store for the next one.
 fn run_batch(
   take batch: Batch,
   take db: Database,
   edit visitors: Visitors,
   edit is_all_done: Bool,
-) -> Database? {
+) -> Hold {
   // Every command is run, and then saved, before any answer is printed.
   claim before io.write_stdout(_) { Database.commit returned _ }
   claim before runner.run(_, _, _) { not Database.commit called }
@@ -142,19 +160,19 @@ fn run_batch(
   claim before io.write_stdout(_) { (old batch).ending is :commit or Database.close called }
 
   var output = run_and_commit(take batch.commands, edit db, edit visitors, edit is_all_done)
-  kept: Database? = if batch.ending is :commit {
+  hold: Hold = if batch.ending is :commit {
     output.add("committed\n")
-    db
+    :kept(db)
   } else {
     db.close()
-    none
+    :released
   }
 
   io.write_stdout(output) catch e {
     fail Failure.lost_output("the last batch was saved, but its answers were lost: {e}")
   }
 
-  kept
+  hold
 }
 
 // Returns false if any command was refused.
@@ -176,29 +194,25 @@ fn run_script(folder: Path, file: Path?, require_commit: Bool) -> Bool {
 
   var input = io.reader_or_stdin(file) catch e { fail Failure.bad_script("{e}") }
   var line_number = 0, visitors = Visitors.new(), is_all_done = true
-  var opened: Database? = none, is_first = true
+  var hold = Hold.unused
   loop {
-    invariant if is_first { not run_batch called }
+    invariant if hold is :unused { not run_batch called }
 
     // The store is only locked once there's a batch, so that one run can be piped into another.
     batch = read_batch(edit input, edit line_number, require_commit)
     is_last = batch.ending is :end_of_script
-
-    // An idle batch only needs the store if it's a `restart` that has to let go of it.
-    if not batch.is_idle() or (batch.ending is :restart and opened is not none) {
-      db = opened.take() else open_store(folder, may_create: is_first, wait: forever)
-      opened = run_batch(batch, db, edit visitors, edit is_all_done)
-    } else if is_first {
-      // Even an empty script makes a missing store, unless another run is seeing to it.
-      open_store(folder, may_create: true, wait: 0s).close() catch :busy_store(_) {}
+    hold = match store_for(batch, hold, folder) {
+      some(db) => run_batch(batch, db, edit visitors, edit is_all_done)
+      none => :released
     }
 
     if is_last { return is_all_done }
-    is_first = false
   }
 }
 
-// Nothing can be added to a Path that ends in `/.`, but a Setting's `/./` becomes a plain slash.
+// Locking a folder adds a slash to its Path, which is invalid if that ends in `/.`. Nor can the dot
+// be cut off as text, since only an argument that's still a Setting is trusted to name any folder.
+// So this adds the slash to the Setting, and `shows/./` then becomes the Path `shows/`.
 fn folder_path(store: cli.File) -> Path {
   if not store.text().ends_with("/.") { return store.path() }
   with_slash: system.Setting = "{store.setting()}/"
@@ -214,7 +228,7 @@ fn main() -> u8 {
   ) catch failure {
     (exit_code, message) = match failure {
       :bad_script(message) => (u8(2), message)
-      :bad_store(message) | :busy_store(message) | :lost_output(message) => (u8(3), message)
+      :bad_store(message) | :lost_output(message) => (u8(3), message)
     }
 
     return io.report(exit_code, "listings: {system.unquoted_line(message)}")
