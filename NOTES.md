@@ -33,30 +33,38 @@
   nor a later visitor who keeps its snapshot open extends it.
 - A visitor only considers the newest snapshot. Its age counts from the last time that a visitor found
   it current, and one that no edit has followed is always fresh.
-- Snapshots are numbered from 1.
+- Snapshots are numbered from 1, and no number is reused. A snapshot expires with its last token.
 - A version that's replaced before any snapshot is opened on it is dropped at once.
 - Cleanup also runs unasked at the end of a batch that takes the log past 64 KiB and past twice its
   size after the last cleanup or reset.
 - Neither the clock, even by a reset, nor a token's life can pass the year 9999.
-- A token from before a reset is refused as one that this store didn't give out, or as expired if the
-  clock is past its time.
+- A reset prints what it removed, as `cleanup` does. An earlier token is then refused as one that this
+  store didn't give out, or as expired if the clock is past its time.
 
 ### Scripts and answers
 - A city, an artist or a visitor's name can't be blank or hold control characters, and a visitor's
   can't hold `=`. On a page, each is quoted as in a shell unless it's one plain ASCII word.
 - A search with no matches has one empty page, and no tokens.
-- A visitor's latest page lasts through a refused command, a `commit` and a `restart`. If another store
-  has taken this one's place by then, `changes`, `refresh` and `bookmark` are refused as that page's
-  tokens are.
-- When a refresh finds no match from the place on, and shows the last matches, its report still goes by
-  the old place. So it can name listings that are on the new page.
+- A search compares names by Unicode's simple case folding, so an accent that's typed as a character of
+  its own doesn't match an accented letter. A session from a build that matched case exactly still does,
+  even after a `refresh`.
+- A visitor's latest page lasts through a `commit` and a `restart`. `changes`, `refresh` and `bookmark`
+  are refused if there's none in this run. If its session has ended, or another store has taken this
+  one's place, they're refused as that page's tokens are.
+- A report has the net differences, by date and then id. A listing that has left the search is `removed`,
+  and one that's only capitalized differently is `changed`. A refresh reports those whose old or new
+  match lies before the place.
+- A refresh that finds no match from the place on shows the last matches, so its report can name listings
+  that are on the new page. Paging backward after any refresh may end in a short page.
 - Every count from 1,000 up is written with commas, as in `ann: 1,200 changes since snapshot 1`.
+- With `--require-commit`, the last `commit` or `restart` needs no newline, and blank lines and comments
+  may follow it.
 - A mistake ends a run at once. With `--require-commit`, its message also says that no `commit` came
   before it, since the line may have been cut short. A line that isn't UTF-8 is a mistake, even if it's
   a comment that was cut in the middle of a character.
 
 ### The store's folder
-- STORE may be a symbolic link, but the files in it may not.
+- STORE may end in `/` or `/.`. It may be a symbolic link, but the files in it may not.
 - A folder with no head and no log counts as empty, and one with a log and no head as damaged. A damaged
   store is refused and left as it is. Nothing repairs it.
 - A store counts as changed under a run if STORE no longer leads to the folder that the run holds, or if
@@ -64,14 +72,16 @@
   goes on if its folder was moved and put back, or moved along with its working folder, but if STORE is
   `.`, a move stops it. It stops at its next batch, which may be a lone `commit` or `restart`, but not
   just the end of the input.
-- A run that's still waiting for its turn goes to the store that takes the old one's place. If it
-  finds no folder there, it stops, saying that the store is missing.
+- A run that doesn't hold its store, after a `restart` or while it waits its turn, goes to whichever one
+  is at STORE. If the folder has gone, or is empty once the run has used its store, it stops, saying that
+  the store is missing.
+- Unless a batch ends with `commit`, the run lets go of the store before it prints the answers.
 - Of the batches with no command, a lone `commit` waits for the store and keeps it, and a `restart` after
-  a `restart` doesn't look at it. An empty script, or a `restart` that begins one, reports a damaged
-  store only if no other run has it. Either way, the run has then used its store.
-- The key that signs tokens is in the file head, which only its owner can read. A copy or a restored
-  backup follows the tokens of the snapshots that were open when it was made, if it keeps those
-  snapshots for long enough, and refuses the rest.
+  a `restart` doesn't look at it. An empty script, or a `restart` that begins one, makes a missing store
+  or reports a damaged one, unless another run has it. Either way, the run has then used its store.
+- The first write to a log that a copy shares by a hard link copies it, which takes time and room once.
+- The key that signs tokens is in the file head. So a copy or a restored backup follows the tokens of
+  the snapshots that were open when it was made, if it keeps them for long enough, and refuses the rest.
 - An earlier build may not read what this one writes. One from before there were stamps refuses a store
   as damaged, and leaves it as it is, once a snapshot has been opened with a stamp. One from before
   searches ignored case refuses every token that this one gives out.
